@@ -1,0 +1,15 @@
+# Notes
+
+## Open questions
+- **What does "closer to the base station" measure?** Taken as straight-line distance, which a sensor is told when it's placed. So parents never form a loop, but a sensor whose closer neighbors are all down is missing, even if a detour exists.
+- **What survives a crash?** Taken as: a sensor forgets everything, but its clock still says which round it is, and its gauge gives the same reading for that round. The base station crashes too, and keeps only the total that it last saved.
+- **Can a message be corrupted or forged?** Taken as no, since the spec names only loss, delay and repeats.
+
+## Rules that must always hold
+1. No reading counts twice, even if it travels through both an old parent and a new one.
+2. No node adds sums that overlap, or that belong to different rounds.
+3. The base station's total is exactly the readings of the sensors that it claims.
+4. An incomplete total names every missing sensor on the roster, and nobody else.
+5. A sensor's parent is a neighbor closer to the base station, and a parent that goes quiet is replaced.
+6. A sensor that's been told that it's counted is in that round's total.
+7. Once the network settles, and given time, every sensor that has a chain of working parents is counted.
