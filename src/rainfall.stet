@@ -1,0 +1,40 @@
+// What the gauges really measured. No node sees more of it than its own reading, and it's what
+// the claims judge every sum against.
+import bitset { BitSet }
+
+// The base station is node 0, and the sensors are numbered from 1.
+pub type NodeId = Size
+pub const base_id = 0
+
+pub type RoundNumber = Size
+
+// Tenths of a millimeter. Whole numbers give the same total in whatever order they're added.
+pub type Reading = u32
+
+// One round's readings, starting with sensor 1's.
+pub data Rainfall { round: RoundNumber, readings: List<Reading> }
+
+// Goes down the roster, and adds each sensor's reading once if it's in the set.
+pub spec fn Rainfall.total_of(self, sensors: BitSet) -> Int {
+  range_list(0, @readings.size).sum(at => @share(sensors, at))
+}
+
+spec fn Rainfall.share(self, sensors: BitSet, at: Int) -> Int {
+  if @readings.get(at) is some(reading) and sensors.has(at + 1) { Int(reading) } else { 0 }
+}
+
+pub proof fn total_of_nobody(rain: Rainfall, sensors: BitSet) {
+  require every id: Int { not sensors.has(id) }
+  claim rain.total_of(sensors) == 0
+}
+
+pub proof fn total_of_one(rain: Rainfall, sensors: BitSet, sensor: NodeId) {
+  require every id: Int { sensors.has(id) == (id == sensor) }
+  claim if rain.readings.get(sensor - 1) is some(reading) { rain.total_of(sensors) == reading }
+}
+
+pub proof fn total_of_union(rain: Rainfall, left: BitSet, right: BitSet, both: BitSet) {
+  require every id: Int { not (left.has(id) and right.has(id)) }
+  require every id: Int { both.has(id) == (left.has(id) or right.has(id)) }
+  claim rain.total_of(both) == rain.total_of(left) + rain.total_of(right)
+}
