@@ -1,4 +1,6 @@
 // Helpers for the tests of the nodes' rules.
+import bitset { BitSet }
+import ./messages { RollCall }
 import ./rainfall { NodeId, Reading, RoundNumber }
 import ./sums { Sum }
 
@@ -10,4 +12,8 @@ pub fn sum_of(sensors: [NodeId], round: RoundNumber = 1) -> Sum {
   var sum = Sum.empty(round)
   for sensor in sensors { sum.merge(Sum.of_reading(round, sensor, reading_of(sensor))) }
   sum
+}
+
+pub fn roll_call_of(number: Int, counted: [NodeId], round: RoundNumber = 1) -> RollCall {
+  RollCall { round, number, counted: Frozen.of(BitSet.of(counted)) }
 }

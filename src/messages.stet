@@ -1,0 +1,30 @@
+// What the nodes say to each other. Sums go up the tree, and beacons come down it. Both are sent
+// again and again, so nothing needs an acknowledgment of its own.
+import bitset { BitSet }
+import ./rainfall { NodeId, Rainfall, RoundNumber }
+import ./sums { Sum }
+
+// Time, in ticks. A node only compares it with other times from its own clock.
+pub type Tick = Int
+
+// How many ticks a node waits before it sends again.
+pub const send_period = 5
+
+// The base station's word on whose readings it has saved. Within a round, each roll call has a
+// higher number than the last, and counts everyone that the last one did.
+pub data RollCall { round: RoundNumber, number: Int, counted: Frozen<BitSet> }
+
+pub fn RollCall.first(round: RoundNumber) -> RollCall {
+  RollCall { round, number: 0, counted: Frozen.of(BitSet.new()) }
+}
+
+// An offer to be a parent, from a node that's this far from the base station.
+pub data Beacon { distance: Int, roll_call: RollCall }
+
+pub type Message = beacon(Beacon) | sum(Sum)
+
+pub type Send = to_neighbors(Beacon) | to_parent(NodeId, Sum)
+
+pub spec fn Message.agrees_with(self, rain: Rainfall) -> Bool {
+  if self is :sum(sum) { sum.agrees_with(rain) } else { true }
+}
