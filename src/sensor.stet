@@ -1,0 +1,113 @@
+// The rules that a sensor follows. It starts afresh in each round and after each crash, with only
+// its number, its distance and its gauge's reading.
+import ./inbox { Inbox, Verdict }
+import ./messages { Beacon, Message, RollCall, Send, Tick, send_period }
+import ./rainfall { NodeId, Rainfall, Reading, RoundNumber }
+import ./sums { Sum }
+
+// A parent that hasn't been heard for this many ticks has gone quiet.
+pub const quiet_after = 4 * send_period
+
+pub data Parent { id: NodeId, distance: Int, heard_at: Tick }
+
+pub type Sensor {
+  pub readonly distance: Int,  // From the base station.
+  pub readonly parent: Parent? = none,
+  own: Sum,
+  inbox: Inbox,
+  next_send: Tick = 0,
+}
+  // Each step up the tree gets closer to the base station, so parents can't form a loop.
+  claim if @parent is some(parent) { parent.distance < @distance }
+
+pub spec fn Sensor.round(self) -> RoundNumber { @own.round }
+
+pub spec fn Sensor.agrees_with(self, rain: Rainfall) -> Bool {
+  @own.agrees_with(rain) and @inbox.agrees_with(rain)
+}
+
+pub fn Sensor.new(id: NodeId, distance: Int, round: RoundNumber, reading: Reading) -> Sensor {
+  claim result.round() == round
+  claim every rain: Rainfall {
+    if rain.readings.get(id - 1) == reading { result.agrees_with(rain) }
+  }
+
+  Sensor { distance, own: Sum.of_reading(round, id, reading), inbox: Inbox(RollCall.first(round)) }
+}
+
+// Returns what became of the message, if it was a sum.
+pub fn Sensor.receive(
+  edit self,
+  now: Tick,
+  sender: NodeId,
+  message: Message,
+) -> ignorable Verdict? {
+  claim @round() == (old self).round()
+  claim every rain: Rainfall {
+    if (old self).agrees_with(rain) and message.agrees_with(rain) { @agrees_with(rain) }
+  }
+
+  // A sensor with no parent takes the first closer neighbor that offers in this round.
+  claim if old @parent is none
+      and message is :beacon(beacon)
+      and beacon.roll_call.round == @round()
+      and beacon.distance < @distance {
+    @parent?.id == sender
+  }
+
+  match message {
+    :sum(sum) => @inbox.offer(sender, sum)
+    :beacon(beacon) => {
+      if beacon.roll_call.round != @own.round { return none }
+      @inbox.hear(beacon.roll_call)
+
+      // It keeps a parent for as long as it hears it, since each change can cause an overlap.
+      if beacon.distance < @distance and (@parent is none or @parent?.id == sender) {
+        @parent = Parent { id: sender, distance: beacon.distance, heard_at: now }
+      }
+
+      none
+    }
+  }
+}
+
+// Lets time pass, and returns what to send.
+pub fn Sensor.tick(edit self, now: Tick) -> List<Send> {
+  // A parent is given up exactly when it has gone quiet.
+  claim @parent
+    == if old @parent is some(parent) and now - parent.heard_at < quiet_after {
+      old @parent
+    } else {
+      none
+    }
+
+  claim identical(self, Sensor { ..old self, parent: @parent, next_send: @next_send })
+  claim every send in result {
+    if send is :to_parent(_, sum) { sum.round == @round() }
+  }
+
+  claim every rain: Rainfall {
+    every send in result {
+      if @agrees_with(rain) and send is :to_parent(_, sum) { sum.agrees_with(rain) }
+    }
+  }
+
+  if @parent is some(last) and now - last.heard_at >= quiet_after { @parent = none }
+
+  // With no way to the base station it goes quiet itself, so that its children look elsewhere.
+  parent = @parent else return []
+  if now < @next_send { return [] }
+  @next_send = now + send_period
+
+  beacon = Beacon { distance: @distance, roll_call: @inbox.roll_call }
+  var sends: List<Send> = [:to_neighbors(beacon)]
+  sum = @uncounted()
+  if not sum.contributors.is_empty() { sends.push(:to_parent(parent.id, sum)) }
+  sends
+}
+
+// Its own reading and its children's, as far as the base station still needs them.
+fn Sensor.uncounted(self) -> Sum {
+  is_counted = @own.overlaps(@inbox.roll_call.counted)
+  @inbox.added_to(if is_counted { Sum.empty(@own.round) } else { @own })
+}
