@@ -1,0 +1,125 @@
+// The rules that the base station follows during one round.
+import bitset { BitSet }
+import ./inbox { Inbox, Verdict }
+import ./messages { Beacon, Message, RollCall, Tick, send_period }
+import ./rainfall { NodeId, Rainfall, RoundNumber }
+import ./sums { Sum }
+
+// The base station calls the roll once its total has stopped growing for this many ticks. Calling
+// sooner would throw away fuller sums that are still on their way up.
+pub const settled_after = 3 * send_period
+
+pub data Report { sum: Sum, missing: BitSet }
+
+pub type Base {
+  pub readonly roster: BitSet,
+  pub readonly saved: Sum,  // This survives a crash, along with the roll call that announced it.
+  pub readonly best: Sum,   // The fullest total so far.
+  inbox: Inbox,
+  grew_at: Tick = 0,
+  next_send: Tick = 0,
+}
+  claim @saved.round == @best.round
+
+  // A sensor stops sending its reading once a roll call counts it, so that reading has to be safe
+  // from a crash, and in the total.
+  claim every id: Int {
+    @inbox.roll_call.counted.has(id) == @saved.contributors.has(id)
+  }
+  claim every id: Int {
+    if @saved.contributors.has(id) { @best.contributors.has(id) }
+  }
+  claim every method {
+    every id: Int {
+      if (old @saved).contributors.has(id) { @saved.contributors.has(id) }
+    }
+  }
+
+  claim every method {
+    identical(@roster, old @roster) and @saved.round == old @saved.round
+  }
+
+pub spec fn Base.agrees_with(self, rain: Rainfall) -> Bool {
+  @saved.agrees_with(rain) and @best.agrees_with(rain) and @inbox.agrees_with(rain)
+}
+
+pub fn Base.new(roster: BitSet, round: RoundNumber) -> Base {
+  claim identical(result.roster, roster) and result.saved.round == round
+  claim every rain: Rainfall { result.agrees_with(rain) }
+
+  Base {
+    roster,
+    saved: Sum.empty(round),
+    best: Sum.empty(round),
+    inbox: Inbox(RollCall.first(round)),
+  }
+}
+
+// Returns what became of the message, if it was a sum.
+pub fn Base.receive(edit self, now: Tick, sender: NodeId, message: Message) -> ignorable Verdict? {
+  claim every rain: Rainfall {
+    if (old self).agrees_with(rain) and message.agrees_with(rain) { @agrees_with(rain) }
+  }
+
+  :sum(sum) = message else return none
+  verdict = @inbox.offer(sender, sum)
+  combined = @inbox.added_to(@saved)
+  if combined.count() > @best.count() {
+    @best = combined
+    @grew_at = now
+  }
+
+  verdict
+}
+
+// Lets time pass, and returns a beacon if it's time to send one.
+pub fn Base.tick(edit self, now: Tick) -> Beacon? {
+  claim every rain: Rainfall {
+    if (old self).agrees_with(rain) { @agrees_with(rain) }
+  }
+
+  claim if result is some(beacon) {
+    every id: Int {
+      beacon.roll_call.counted.has(id) == @saved.contributors.has(id)
+    }
+  }
+
+  if now < @next_send { return none }
+  @next_send = now + send_period
+
+  if @best.count() > @saved.count() and now - @grew_at >= settled_after {
+    @saved = @best
+    @inbox = Inbox(RollCall {
+      round: @saved.round,
+      number: @inbox.roll_call.number + 1,
+      counted: Frozen.of(@saved.contributors),
+    })
+  }
+
+  Beacon { distance: 0, roll_call: @inbox.roll_call }
+}
+
+// Forgets all that wasn't saved.
+pub fn Base.crash(edit self) {
+  claim every rain: Rainfall {
+    if (old self).agrees_with(rain) { @agrees_with(rain) }
+  }
+
+  @best = @saved
+  @inbox = Inbox(@inbox.roll_call)
+  @grew_at = 0
+  @next_send = 0
+}
+
+pub fn Base.report(self) -> Report {
+  claim identical(result.sum, @best)
+
+  // It names every sensor on the roster that's not in the total, and nobody else.
+  claim every id: Int {
+    result.missing.has(id) == (@roster.has(id) and not result.sum.contributors.has(id))
+  }
+
+  var missing = copy @roster
+  missing.remove_all(@best.contributors)
+  Report { sum: @best, missing }
+}
