@@ -28,3 +28,7 @@ pub type Send = to_neighbors(Beacon) | to_parent(NodeId, Sum)
 pub spec fn Message.agrees_with(self, rain: Rainfall) -> Bool {
   if self is :sum(sum) { sum.agrees_with(rain) } else { true }
 }
+
+pub spec fn Message.is_no_later_than(self, round: RoundNumber) -> Bool {
+  if self is :sum(sum) { sum.round <= round } else { true }
+}
