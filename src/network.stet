@@ -42,6 +42,7 @@ pub spec fn Network.is_no_later_than(self, round: RoundNumber) -> Bool {
 
 pub fn Network.new(faults: Faults, take rng: Rng) -> Network {
   claim result.is_no_later_than(0)
+  claim every rain: Rainfall { result.agrees_with(rain) }
 
   Network { faults, rng }
 }

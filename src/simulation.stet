@@ -1,0 +1,221 @@
+// Runs every node's rules over the simulated network, a tick at a time. The nodes share nothing but
+// messages.
+import bitset { BitSet }
+import random { Rng }
+import ./base { Base, Report }
+import ./inbox { Verdict }
+import ./layout { Site }
+import ./messages { Beacon, Tick }
+import ./network { Envelope, Faults, Network, Ticks, Traffic }
+import ./rainfall { NodeId, Rainfall, Reading, base_id }
+import ./sensor { Sensor }
+
+// `at` counts from the start of the round. The downtime may run on into later rounds.
+pub data Crash { node: NodeId, at: Tick, downtime: Ticks }
+
+pub type Happening =
+  | crashed
+  | restarted
+  | picked_parent(NodeId)
+  | lost_parent(NodeId)
+  | found_overlap(sender: NodeId, contributors: BitSet)
+  | refused_round(sender: NodeId, round: Int)
+  | called_roll(counted: Int)
+
+pub data Event { at: Tick, node: NodeId, happening: Happening }
+
+pub data Outcome { report: Report, events: List<Event>, traffic: Traffic }
+
+pub type Marsh {
+  sites: List<Site>,
+  network: Network,
+  pub readonly rain: Rainfall,  // The current round's.
+  base: Base,
+  sensors: List<Sensor> = [],  // These start with sensor 1, as the readings do.
+  restart_at: List<Tick?>,     // For each node that's down.
+  now: Tick = 0,
+  events: List<Event> = [],
+}
+  // Every sum of this round, in any node or on the air, is exactly its contributors' readings.
+  claim @network.agrees_with(@rain) and @base.agrees_with(@rain)
+  claim every sensor in @sensors { sensor.agrees_with(@rain) }
+
+  // So is every sum of the next round when that starts, since there are none yet.
+  claim @network.is_no_later_than(@rain.round) and @base.saved.round == @rain.round
+  claim every sensor in @sensors { sensor.round() == @rain.round }
+
+pub fn Marsh.new(sites: [Site], faults: Faults, take rng: Rng) -> Marsh {
+  Marsh {
+    sites,
+    network: Network(faults, rng),
+    rain: Rainfall { round: 0, readings: [] },
+    base: Base(BitSet.new(), 0),
+    restart_at: List.filled(sites.size, none),
+  }
+}
+
+// Runs the next round until its deadline, with one reading for each sensor.
+pub fn Marsh.run_round(
+  edit self,
+  readings: [Reading],
+  crashes: [Crash],
+  deadline: Ticks,
+) -> Outcome {
+  require readings.size == @sites.size - 1
+
+  // The report is this round's, and its total is exactly the readings of the sensors that it
+  // claims.
+  claim @rain.round == old @rain.round + 1 and @rain.readings == readings
+  claim result.report.sum.round == @rain.round
+  claim result.report.sum.total == @rain.total_of(result.report.sum.contributors)
+
+  // Each sensor on the roster is either claimed or named as missing, and nobody else is either.
+  claim every id: Int {
+    is_claimed = result.report.sum.contributors.has(id)
+    is_missing = result.report.missing.has(id)
+    if 1 <= id <= readings.size {
+      is_claimed != is_missing
+    } else {
+      not is_claimed and not is_missing
+    }
+  }
+
+  @start_round(readings)
+  crashes_at = crashes.group_by(crash => crash.at)
+  for tick in 0..deadline {
+    if crashes_at.get(tick) is some(due) {
+      for crash in due { @crash(crash) }
+    }
+
+    @step()
+  }
+
+  Outcome {
+    report: @base.report(),
+    events: replace(edit @events, []),
+    traffic: @network.take_traffic(),
+  }
+}
+
+fn Marsh.start_round(edit self, readings: [Reading]) {
+  claim @rain.round == old @rain.round + 1 and @rain.readings == readings
+  claim every id: Int { @base.roster.has(id) == (1 <= id <= readings.size) }
+
+  rain = Rainfall { round: @rain.round + 1, readings }
+  var roster = BitSet.new(), sensors = List<Sensor>()
+  for at in 0..readings.size {
+    invariant every id: Int { roster.has(id) == (1 <= id <= at) }
+    invariant every sensor in sensors { sensor.agrees_with(rain) and sensor.round() == rain.round }
+
+    roster.add(at + 1)
+    sensors.push(fresh_sensor(at + 1, @sites, rain))
+  }
+
+  @base = Base(roster, rain.round)
+  @sensors = sensors
+  @rain = rain
+}
+
+fn fresh_sensor(id: NodeId, sites: [Site], rain: Rainfall) -> Sensor {
+  claim result.agrees_with(rain) and result.round() == rain.round
+
+  Sensor(id, sites[id].distance, rain.round, rain.readings[id - 1])
+}
+
+fn Marsh.crash(edit self, crash: Crash) {
+  claim identical(@base.roster, old @base.roster)
+
+  if crash.node == base_id {
+    @base.crash()
+  } else {
+    @sensors[crash.node - 1] = fresh_sensor(crash.node, @sites, @rain)
+  }
+
+  until = @now + crash.downtime
+  if @restart_at[crash.node] is some(planned) {
+    @restart_at[crash.node] = max(planned, until)
+  } else {
+    @restart_at[crash.node] = until
+    @record(crash.node, :crashed)
+  }
+}
+
+fn Marsh.step(edit self) {
+  claim identical(@base.roster, old @base.roster)
+
+  for node in 0..@sites.size {
+    if @restart_at[node] == @now {
+      @restart_at[node] = none
+      @record(node, :restarted)
+    }
+  }
+
+  for envelope in @network.arrivals(@now) {
+    if @is_up(envelope.receiver) { @deliver(envelope) }
+  }
+
+  if @is_up(base_id) { @tick_base() }
+  for id in 1..@sites.size {
+    if @is_up(id) { @tick_sensor(id) }
+  }
+
+  @now += 1
+}
+
+fn Marsh.is_up(self, node: NodeId) -> Bool { @restart_at[node] is none }
+
+fn Marsh.deliver(edit self, envelope: Envelope) {
+  proved require envelope.message.agrees_with(@rain)
+  claim identical(@base.roster, old @base.roster)
+
+  Envelope { sender, receiver, message } = envelope
+  var verdict: Verdict? = none
+  if receiver == base_id {
+    verdict = @base.receive(@now, sender, message)
+  } else {
+    had_parent = @sensors[receiver - 1].parent is not none
+    verdict = @sensors[receiver - 1].receive(@now, sender, message)
+    if not had_parent and @sensors[receiver - 1].parent is some(parent) {
+      @record(receiver, :picked_parent(parent.id))
+    }
+  }
+
+  :sum(sum) = message else return
+  if verdict == :overlapping { @record(receiver, :found_overlap(sender, sum.contributors)) }
+  if verdict == :other_round { @record(receiver, :refused_round(sender, sum.round)) }
+}
+
+fn Marsh.tick_base(edit self) {
+  claim identical(@base.roster, old @base.roster)
+
+  counted_before = @base.saved.count()
+  if @base.tick(@now) is some(beacon) { @broadcast(base_id, beacon) }
+  counted = @base.saved.count()
+  if counted > counted_before { @record(base_id, :called_roll(counted)) }
+}
+
+fn Marsh.tick_sensor(edit self, id: NodeId) {
+  parent_before = @sensors[id - 1].parent
+  for send in @sensors[id - 1].tick(@now) {
+    match send {
+      :to_neighbors(beacon) => @broadcast(id, beacon)
+      :to_parent(receiver, sum) =>
+        @network.send(@now, Envelope { sender: id, receiver, message: :sum(sum) })
+    }
+  }
+
+  if parent_before is some(parent) and @sensors[id - 1].parent is none {
+    @record(id, :lost_parent(parent.id))
+  }
+}
+
+// Each neighbor's copy has a fate of its own.
+fn Marsh.broadcast(edit self, sender: NodeId, beacon: Beacon) {
+  for receiver in @sites[sender].neighbors {
+    @network.send(@now, Envelope { sender, receiver, message: :beacon(beacon) })
+  }
+}
+
+fn Marsh.record(edit self, node: NodeId, take happening: Happening) {
+  @events.push(Event { at: @now, node, happening })
+}
