@@ -1,0 +1,33 @@
+// Makes up each round's readings and crashes.
+import random { Rng }
+import ./network { Percent, Ticks, happens }
+import ./rainfall { Reading }
+import ./simulation { Crash }
+
+// In tenths of a millimeter.
+const heaviest_shower = 200
+
+// One shower falls on the whole marsh, and each gauge catches within half of its strength either
+// way.
+pub fn make_readings(sensors: Size, edit rng: Rng) -> List<Reading> {
+  strength = rng.between(0, heaviest_shower)
+  List.filled_by(sensors, _ => Reading(strength + rng.between(-strength / 2, strength / 2)))
+}
+
+// Each node, including the base station, has this chance of crashing at some time in the round.
+pub fn make_crashes(
+  sensors: Size,
+  chance: Percent,
+  max_downtime: Ticks,
+  deadline: Ticks,
+  edit rng: Rng,
+) -> List<Crash> {
+  var crashes = List<Crash>()
+  for node in 0..=sensors {
+    if happens(chance, edit rng) {
+      crashes.push(Crash { node, at: rng.below(deadline), downtime: rng.between(1, max_downtime) })
+    }
+  }
+
+  crashes
+}

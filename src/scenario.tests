@@ -1,0 +1,97 @@
+// Whole marshes in made-up weather, judged against the readings themselves.
+import ./base { Report }
+import ./layout { Site }
+import ./network { Faults }
+import ./rainfall { NodeId, base_id }
+import ./simulation { Marsh }
+
+type Few = Int where 1 <= it <= 30
+
+fn expect_exact(report: Report, readings: [Reading]) {
+  claimed = report.sum.contributors.list()
+  expect report.sum.total == claimed.sum(id => Int(readings[id - 1]))
+  expect (claimed + report.missing.list()).sorted() == List.filled_by(readings.size, at => at + 1)
+}
+
+test "whatever fails, each total is exact, and each parent is a closer neighbor" (
+  seed: Int,
+  sensors: Few,
+  loss: Percent,
+  repeat: Percent,
+  late: Percent,
+  crash: Percent,
+  delay: Few,
+  extra_ticks: u8,
+) {
+  var rng = random.new(seed)
+  deadline = 1 + Int(extra_ticks)
+  sites = layout.scatter(sensors, edit rng)
+  faults = Faults { loss, repeat, late, delay, late_by: 2 * deadline }
+  var marsh = Marsh(sites, faults, random.stream(seed, 1))
+  for round in 1..=3 {
+    readings = make_readings(sensors, edit rng)
+    crashes = make_crashes(sensors, crash, 60, deadline, edit rng)
+    outcome = marsh.run_round(readings, crashes, deadline)
+    expect outcome.report.sum.round == round
+    expect_exact(outcome.report, readings)
+
+    for event in outcome.events {
+      :picked_parent(parent) = event.happening else continue
+      site = sites[event.node]
+      expect site.neighbors.has(parent) and sites[parent].distance < site.distance
+    }
+  }
+}
+
+// The sensors that have no chain of live, ever closer neighbors to the base station.
+fn cut_off(sites: [Site], dead: [NodeId]) -> List<Int> {
+  ids = List.filled_by(sites.size, id => id)
+  var connected = Set.of([base_id])
+  for id in ids.sorted_by(each => sites[each].distance) {
+    has_parent = sites[id].neighbors.any(other => {
+      connected.has(other) and sites[other].distance < sites[id].distance
+    })
+
+    if has_parent and not dead.has(id) { connected.add(id) }
+  }
+
+  ids.filter(id => not connected.has(id))
+}
+
+test "once the crashes stop, only the dead and the cut off are missing" (
+  seed: Int,
+  sensors: Few,
+  death: Percent,
+) {
+  var rng = random.new(seed), dead = List<NodeId>()
+  sites = layout.scatter(sensors, edit rng)
+  var crashes = make_crashes(sensors, 80, 60, 80, edit rng)
+  for node in 1..=sensors {
+    if happens(death, edit rng) {
+      dead.push(node)
+      crashes.push(Crash { node, at: 0, downtime: 1000 })
+    }
+  }
+
+  faults = Faults { loss: 30, repeat: 20, late: 10, delay: 4, late_by: 100 }
+  var marsh = Marsh(sites, faults, random.stream(seed, 1))
+  readings = make_readings(sensors, edit rng)
+  report = marsh.run_round(readings, crashes, 1000).report
+  expect_exact(report, readings)
+  expect report.missing.list() == cut_off(sites, dead)
+}
+
+test "in a storm sums really overlap, and everyone is still counted once" {
+  // Each sensor reads its own power of two.
+  readings = List.filled_by(30, at => Reading(1 << at))
+  var rng = random.new(7), overlaps = 0
+  faults = Faults { loss: 60, repeat: 30, late: 5, delay: 8, late_by: 200 }
+  var marsh = Marsh(layout.scatter(30, edit rng), faults, random.new(8))
+  for _ in 0..10 {
+    outcome = marsh.run_round(readings, make_crashes(30, 50, 60, 200, edit rng), 1500)
+    expect outcome.report.sum.total == (1 << 30) - 1 and outcome.report.missing.is_empty()
+    overlaps += outcome.events.count(event => event.happening is :found_overlap(_, _))
+  }
+
+  expect overlaps >= 50
+}
