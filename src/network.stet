@@ -4,7 +4,9 @@ import ./messages { Message, Tick }
 import ./rainfall { NodeId, Rainfall, RoundNumber }
 
 pub type Percent = Int where 0 <= it <= 100
-pub type Ticks = Size where it >= 1
+
+// No run could last this long. The bound only keeps sums of times from overflowing.
+pub type Ticks = Int where 1 <= it <= 1_000_000_000_000_000
 
 // Each copy of a message takes up to `delay` ticks, or up to `late_by` more if it's late.
 pub data Faults {
