@@ -1,6 +1,6 @@
 // The rules that the base station follows during one round.
 import bitset { BitSet }
-import ./inbox { Inbox, Verdict }
+import ./inbox { Inbox, Received, Verdict }
 import ./messages { Beacon, Message, RollCall, Tick, send_period }
 import ./rainfall { NodeId, Rainfall, RoundNumber }
 import ./sums { Sum }
@@ -61,8 +61,8 @@ pub fn Base.receive(edit self, now: Tick, sender: NodeId, message: Message) -> i
     if (old self).agrees_with(rain) and message.agrees_with(rain) { @agrees_with(rain) }
   }
 
-  :sum(sum) = message else return none
-  verdict = @inbox.offer(sender, sum)
+  :sum(sum, sent_at) = message else return none
+  verdict = @inbox.offer(sender, Received { sum, sent_at, heard_at: now })
   combined = @inbox.added_to(@saved)
   if combined.count() > @best.count() {
     @best = combined

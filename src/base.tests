@@ -18,52 +18,52 @@ test "with nothing heard, everyone is missing" {
 
 test "a reading that comes through an old parent and a new one counts once" {
   var base = base_of_four()
-  base.receive(0, 1, :sum(sum_of([1, 4])))
-  base.receive(0, 2, :sum(sum_of([2, 3, 4])))
+  base.receive(0, 1, :sum(sum_of([1, 4]), 0))
+  base.receive(0, 2, :sum(sum_of([2, 3, 4]), 0))
   expect base.total_and_missing() == (1110, [1])
 
   // The roll call tells the old parent to send its own reading alone.
   expect base.counted_in_beacon(settled_after) == [2, 3, 4]
-  base.receive(20, 1, :sum(sum_of([1, 4])))
-  base.receive(21, 1, :sum(sum_of([1])))
-  base.receive(22, 1, :sum(sum_of([1])))
+  base.receive(20, 1, :sum(sum_of([1, 4]), 20))
+  base.receive(21, 1, :sum(sum_of([1]), 21))
+  base.receive(22, 1, :sum(sum_of([1]), 22))
   expect base.total_and_missing() == (1111, [])
 }
 
 test "last round's sum doesn't stand in for a missing sensor" {
   var base = base_of_four()
-  expect base.receive(0, 1, :sum(sum_of([1], round: 0))) == :other_round
+  expect base.receive(0, 1, :sum(sum_of([1], round: 0), 0)) == :other_round
   expect base.total_and_missing() == (0, [1, 2, 3, 4])
 }
 
 test "the roll isn't called while the total is growing" {
   var base = base_of_four()
-  base.receive(0, 1, :sum(sum_of([1])))
-  base.receive(10, 1, :sum(sum_of([1, 2])))
+  base.receive(0, 1, :sum(sum_of([1]), 0))
+  base.receive(10, 1, :sum(sum_of([1, 2]), 10))
   expect base.counted_in_beacon(settled_after).is_empty()
   expect base.counted_in_beacon(10 + settled_after) == [1, 2]
 }
 
 test "a large sum that overlaps two small ones doesn't shrink the total" {
   var base = base_of_four()
-  base.receive(0, 1, :sum(sum_of([1, 3])))
-  base.receive(0, 2, :sum(sum_of([2, 4])))
-  base.receive(0, 1, :sum(sum_of([1, 3, 4])))
+  base.receive(0, 1, :sum(sum_of([1, 3]), 0))
+  base.receive(0, 2, :sum(sum_of([2, 4]), 0))
+  base.receive(5, 1, :sum(sum_of([1, 3, 4]), 5))
   expect base.total_and_missing() == (1111, [])
 }
 
 test "a crash keeps what a roll call counted, and the rest can be sent again" {
   var base = base_of_four()
-  base.receive(0, 1, :sum(sum_of([1, 3])))
+  base.receive(0, 1, :sum(sum_of([1, 3]), 0))
   expect base.counted_in_beacon(settled_after) == [1, 3]
-  base.receive(20, 2, :sum(sum_of([2])))
+  base.receive(20, 2, :sum(sum_of([2]), 20))
 
   base.crash()
   expect base.total_and_missing() == (101, [2, 4])
   expect base.counted_in_beacon(30) == [1, 3]
 
-  base.receive(31, 1, :sum(sum_of([1, 3])))
-  base.receive(31, 2, :sum(sum_of([2])))
+  base.receive(31, 1, :sum(sum_of([1, 3]), 31))
+  base.receive(31, 2, :sum(sum_of([2]), 31))
   expect base.total_and_missing() == (111, [4])
   expect base.tick(31 + settled_after) is some(beacon) and beacon.roll_call.number == 2
 }

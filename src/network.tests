@@ -6,7 +6,7 @@ data Trial { arrival_times: List<Tick>, traffic: Traffic }
 fn trial_of(faults: Faults) -> Trial {
   var network = Network(faults, random.new(1)), arrival_times = List<Tick>()
   for _ in 0..1000 {
-    network.send(0, Envelope { sender: 2, receiver: 1, message: :sum(sum_of([2])) })
+    network.send(0, Envelope { sender: 2, receiver: 1, message: :sum(sum_of([2]), 0) })
   }
 
   for now in 0..100 {

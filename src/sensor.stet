@@ -1,12 +1,9 @@
 // The rules that a sensor follows. It starts afresh in each round and after each crash, with only
 // its number, its distance and its gauge's reading.
-import ./inbox { Inbox, Verdict }
-import ./messages { Beacon, Message, RollCall, Send, Tick, send_period }
+import ./inbox { Inbox, Received, Verdict }
+import ./messages { Beacon, Message, RollCall, Send, Tick, quiet_after, send_period }
 import ./rainfall { NodeId, Rainfall, Reading, RoundNumber }
 import ./sums { Sum }
-
-// A parent that hasn't been heard for this many ticks has gone quiet.
-pub const quiet_after = 4 * send_period
 
 pub data Parent { id: NodeId, distance: Int, heard_at: Tick }
 
@@ -56,7 +53,7 @@ pub fn Sensor.receive(
   }
 
   match message {
-    :sum(sum) => @inbox.offer(sender, sum)
+    :sum(sum, sent_at) => @inbox.offer(sender, Received { sum, sent_at, heard_at: now })
     :beacon(beacon) => {
       if beacon.roll_call.round != @own.round { return none }
       @inbox.hear(beacon.roll_call)
@@ -81,7 +78,11 @@ pub fn Sensor.tick(edit self, now: Tick) -> List<Send> {
       none
     }
 
-  claim identical(self, Sensor { ..old self, parent: @parent, next_send: @next_send })
+  claim @round() == (old self).round()
+  claim every rain: Rainfall {
+    if (old self).agrees_with(rain) { @agrees_with(rain) }
+  }
+
   claim every send in result {
     if send is :to_parent(_, sum) { sum.round == @round() }
   }
@@ -92,6 +93,7 @@ pub fn Sensor.tick(edit self, now: Tick) -> List<Send> {
     }
   }
 
+  @inbox.forget_quiet_children(now)
   if @parent is some(last) and now - last.heard_at >= quiet_after { @parent = none }
 
   // With no way to the base station it goes quiet itself, so that its children look elsewhere.

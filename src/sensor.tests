@@ -16,7 +16,7 @@ test "a sensor sends its parent its own reading and its children's, once a perio
   sensor.receive(0, 1, beacon_at(100))
   expect sensor.sums_sent(0) == [(1, 100)]
 
-  sensor.receive(1, 4, :sum(sum_of([4, 5])))
+  sensor.receive(1, 4, :sum(sum_of([4, 5]), 1))
   expect sensor.tick(4).is_empty()
   expect sensor.sums_sent(5) == [(1, 11100)]
   expect sensor.sums_sent(10) == [(1, 11100)]
@@ -34,13 +34,13 @@ test "a parent is kept while it's heard, and replaced when it goes quiet" {
   sensor.receive(0, 2, beacon_at(200))
   sensor.receive(10, 2, beacon_at(200))
   sensor.receive(25, 1, beacon_at(100))
-  expect sensor.sums_sent(29) == [(2, 100)]
+  expect sensor.sums_sent(44) == [(2, 100)]
 
-  expect sensor.tick(30).is_empty() and sensor.parent is none
-  expect sensor.tick(40).is_empty()
+  expect sensor.tick(45).is_empty() and sensor.parent is none
+  expect sensor.tick(55).is_empty()
 
-  sensor.receive(41, 1, beacon_at(100))
-  expect sensor.sums_sent(41) == [(1, 100)]
+  sensor.receive(56, 1, beacon_at(100))
+  expect sensor.sums_sent(56) == [(1, 100)]
 }
 
 test "a counted sensor passes on the roll call, and only its children's readings" {
@@ -50,13 +50,21 @@ test "a counted sensor passes on the roll call, and only its children's readings
     and beacon.distance == 300
     and beacon.roll_call.counted.list() == [1, 3]
 
-  sensor.receive(1, 4, :sum(sum_of([4])))
+  sensor.receive(1, 4, :sum(sum_of([4]), 1))
   expect sensor.sums_sent(5) == [(1, 1000)]
 }
 
 test "a sensor's own reading isn't added again if it comes back" {
   var sensor = sensor_three()
   sensor.receive(0, 1, beacon_at(100))
-  sensor.receive(0, 4, :sum(sum_of([3, 4])))
+  sensor.receive(0, 4, :sum(sum_of([3, 4]), 0))
   expect sensor.sums_sent(0) == [(1, 100)]
+}
+
+test "a child that has moved away leaves its old parent's sum" {
+  var sensor = sensor_three()
+  sensor.receive(0, 4, :sum(sum_of([4]), 0))
+  sensor.receive(30, 1, beacon_at(100))
+  expect sensor.sums_sent(30) == [(1, 1100)]
+  expect sensor.sums_sent(35) == [(1, 100)]
 }

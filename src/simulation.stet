@@ -180,7 +180,7 @@ fn Marsh.deliver(edit self, envelope: Envelope) {
     }
   }
 
-  :sum(sum) = message else return
+  :sum(sum, _) = message else return
   if verdict == :overlapping { @record(receiver, :found_overlap(sender, sum.contributors)) }
   if verdict == :other_round { @record(receiver, :refused_round(sender, sum.round)) }
 }
@@ -200,7 +200,7 @@ fn Marsh.tick_sensor(edit self, id: NodeId) {
     match send {
       :to_neighbors(beacon) => @broadcast(id, beacon)
       :to_parent(receiver, sum) =>
-        @network.send(@now, Envelope { sender: id, receiver, message: :sum(sum) })
+        @network.send(@now, Envelope { sender: id, receiver, message: :sum(sum, @now) })
     }
   }
 
