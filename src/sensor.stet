@@ -52,6 +52,11 @@ pub fn Sensor.receive(
     @parent?.id == sender
   }
 
+  // All that it believes about its parent comes from that parent's own beacons.
+  claim @parent == old @parent
+    or (message is :beacon(beacon)
+      and @parent == Parent { id: sender, distance: beacon.distance, heard_at: now })
+
   match message {
     :sum(sum, sent_at) => @inbox.offer(sender, Received { sum, sent_at, heard_at: now })
     :beacon(beacon) => {
