@@ -7,9 +7,10 @@ import ./simulation { Event, Happening }
 
 pub fn report_line(report: Report) -> Text {
   counted = report.sum.count()
-  roster = (counted + report.missing.count()).with_noun("sensor", "sensors")
+  roster = counted + report.missing.count()
+  share = "{counted} of {roster} {if roster == 1 { "sensor" } else { "sensors" }}"
   status = if report.missing.is_empty() { "complete" } else { "missing {ids(report.missing)}" }
-  "round {report.sum.round}: {millimeters(report.sum.total)} mm from {counted} of {roster}, {status}"
+  "round {report.sum.round}: {millimeters(report.sum.total)} mm from {share}, {status}"
 }
 
 pub fn reading_line(sensor: NodeId, reading: Reading) -> Text {

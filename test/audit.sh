@@ -1,0 +1,41 @@
+#!/bin/sh
+# Runs the built program, and checks each total that it prints against the readings in its trace.
+set -eu
+
+# The first argument is the number of rounds, and the rest are more options.
+audit() {
+  "$PROGRAM" --trace --rounds "$@" > out
+  awk -v expected_rounds="$1" '
+    function tenths(millimeters) { sub(/\./, "", millimeters); return millimeters + 0 }
+    $3 == "reads" { reading[$2] = tenths($4) }
+    $1 == "round" {
+      wrong = $2 != ++rounds ":" || ($10 == "complete") != (NF == 10)
+      for (field = 11; field <= NF; field++) {
+        if (!($field in reading)) wrong = 1
+        delete reading[$field]
+      }
+      total = count = 0
+      for (sensor in reading) { total += reading[sensor]; count++ }
+      if (wrong || total != tenths($3) || count != $6) { print "wrong: " $0; failed = 1 }
+      split("", reading)
+    }
+    END { exit failed || rounds != expected_rounds }
+  ' out
+}
+
+expect_text() {
+  grep -qF -- "$1" out || { echo "the output never says '$1'"; exit 1; }
+}
+
+# A storm, in which every kind of trouble has to come up.
+audit 100 --sensors 60 --loss 55 --repeat 40 --late 15 --crash 60 --downtime 120
+for text in complete missing 'the base crashes' restarts 'gone quiet' overlaps refuses; do
+  expect_text "$text"
+done
+
+audit 20 --sensors 1
+audit 50 --deadline 1
+
+# A large marsh recovers from its overlaps by the default deadline.
+audit 1 --sensors 3000 --crash 0
+expect_text '3000 of 3000 sensors, complete'
