@@ -13,3 +13,13 @@
 5. A sensor's parent is a neighbor closer to the base station, and a parent that goes quiet is replaced.
 6. A sensor that's been told that it's counted is in that round's total.
 7. Once the network settles, and given time, every sensor that has a chain of working parents is counted.
+
+## Other rules
+- Every node starts a round on the same tick, and the tree is built afresh in each round. Messages in flight and downtime carry over.
+- A round always runs to its deadline. By default that's 100 ticks, plus 20 for each sensor along the marsh's side. A live sensor that doesn't get through in time is missing.
+- A sensor that crashes after the base station has saved its reading is still counted.
+- If the base station is down at the deadline, the report is what it had saved in that round, which may be nobody.
+- Readings are whole tenths of a millimeter. A gauge that reads 0 is counted, not missing.
+- The trace counts ticks from the start of the run.
+- An incomplete total is a normal result, and exits with 0. A bad option exits with 2.
+- The upper bounds on `--sensors` and on times only rule out overflow. Memory grows with the square of the sensors (about 100 MB for 10,000), and runs out first.
