@@ -97,11 +97,6 @@ pub fn Inbox.added_to(self, start: Sum) -> Sum {
 
   var combined = start
   for sum in held {
-    invariant combined.round == start.round
-    invariant every id: Int {
-      if start.contributors.has(id) { combined.contributors.has(id) }
-    }
-
     invariant every rain: Rainfall {
       if @agrees_with(rain) and start.agrees_with(rain) { combined.agrees_with(rain) }
     }

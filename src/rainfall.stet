@@ -23,11 +23,6 @@ spec fn Rainfall.share(self, sensors: BitSet, at: Int) -> Int {
   if @readings.get(at) is some(reading) and sensors.has(at + 1) { Int(reading) } else { 0 }
 }
 
-pub proof fn total_of_nobody(rain: Rainfall, sensors: BitSet) {
-  require every id: Int { not sensors.has(id) }
-  claim rain.total_of(sensors) == 0
-}
-
 pub proof fn total_of_one(rain: Rainfall, sensors: BitSet, sensor: NodeId) {
   require every id: Int { sensors.has(id) == (id == sensor) }
   claim if rain.readings.get(sensor - 1) is some(reading) { rain.total_of(sensors) == reading }

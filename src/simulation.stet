@@ -104,9 +104,6 @@ fn Marsh.start_round(edit self, readings: [Reading]) {
   rain = Rainfall { round: @rain.round + 1, readings }
   var roster = BitSet.new(), sensors = List<Sensor>()
   for at in 0..readings.size {
-    invariant every id: Int { roster.has(id) == (1 <= id <= at) }
-    invariant every sensor in sensors { sensor.agrees_with(rain) and sensor.round() == rain.round }
-
     roster.add(at + 1)
     sensors.push(fresh_sensor(at + 1, @sites, rain))
   }

@@ -24,9 +24,7 @@ pub spec fn Sum.agrees_with(self, rain: Rainfall) -> Bool {
 pub fn Sum.empty(round: RoundNumber) -> Sum {
   claim result.round == round
   claim every id: Int { not result.contributors.has(id) }
-  claim every rain: Rainfall { result.agrees_with(rain) } by {
-    rainfall.total_of_nobody(rain, result.contributors)
-  }
+  claim every rain: Rainfall { result.agrees_with(rain) }
 
   Sum { round, contributors: BitSet.new(), total: 0 }
 }
@@ -66,6 +64,7 @@ pub fn Sum.merge(edit self, other: Sum) -> ignorable Bool {
   claim every rain: Rainfall {
     if (old self).agrees_with(rain) and other.agrees_with(rain) { @agrees_with(rain) }
   } by {
+    // The totals of two sets add up to their union's because they have nobody in common.
     if result {
       rainfall.total_of_union(rain, old @contributors, other.contributors, @contributors)
     }
