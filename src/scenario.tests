@@ -7,6 +7,22 @@ import ./simulation { Marsh }
 
 type Few = Int where 1 <= it <= 30
 
+// The checks of totals, here and in test/audit.sh, can only catch a wrong sum if readings differ.
+test "made-up readings differ between gauges and between rounds, and are seldom 0" {
+  var rng = random.new(1)
+  rounds = List.filled_by(200, _ => make_readings(20, edit rng))
+  expect rounds.all(readings => readings.size == 20)
+  expect rounds.count(readings => not readings.has(0)) >= 190
+  expect rounds.count(readings => Set.of(readings).size >= 10) >= 160
+  expect Set.of(rounds.map(readings => readings[0])).size >= 100
+}
+
+// Each gauge reads its own power of two, and another in the next round. So a total says whose
+// readings are in it, whatever `make_readings` does.
+fn telltale_readings(sensors: Few, round: Int) -> List<Reading> {
+  List.filled_by(sensors, at => Reading(1 << ((at + round) % 32)))
+}
+
 fn expect_exact(report: Report, readings: [Reading]) {
   claimed = report.sum.contributors.list()
   expect report.sum.total == claimed.sum(id => Int(readings[id - 1]))
@@ -28,8 +44,13 @@ test "whatever fails, each total is exact, and each parent is a closer neighbor"
   sites = layout.scatter(sensors, edit rng)
   faults = Faults { loss, repeat, late, delay, late_by: 2 * deadline }
   var marsh = Marsh(sites, faults, random.stream(seed, 1))
-  for round in 1..=3 {
-    readings = make_readings(sensors, edit rng)
+  for round in 1..=5 {
+    readings = if round <= 3 {
+      make_readings(sensors, edit rng)
+    } else {
+      telltale_readings(sensors, round)
+    }
+
     crashes = make_crashes(sensors, crash, 60, deadline, edit rng)
     outcome = marsh.run_round(readings, crashes, deadline)
     expect outcome.report.sum.round == round
