@@ -36,8 +36,12 @@ Options is cli.Cli {
   deadline as "--deadline TICKS"
 }
 
-// Long enough for several roll calls to cross the marsh and be answered.
-fn default_deadline(sensors: Size) -> Ticks { 100 + 20 * layout.width_for(sensors) }
+// The default is long enough for several roll calls to cross the marsh and be answered.
+fn Options.round_length(self) -> Ticks {
+  claim if @deadline is some(given) { result == given }
+
+  @deadline else (100 + 20 * layout.width_for(@sensors))
+}
 
 fn print_trace(readings: [Reading], outcome: Outcome) {
   for at, reading in readings { Console.print(output.reading_line(at + 1, reading)) }
@@ -46,8 +50,33 @@ fn print_trace(readings: [Reading], outcome: Outcome) {
 }
 
 fn run(options: Options) {
+  // The marsh, its faults and its crashes are made from the options as they were given.
+  claim before Marsh.new(sites, given, _) {
+    sites.size == options.sensors + 1
+      and given.loss == options.loss
+      and given.repeat == options.repeat
+      and given.late == options.late
+      and given.delay == options.delay
+      and given.late_by == options.round_length()
+  }
+
+  claim before scenario.make_crashes(count, chance, max_downtime, length, _) {
+    count == options.sensors
+      and chance == options.crash
+      and max_downtime == options.downtime
+      and length == options.round_length()
+  }
+
+  claim before Marsh.run_round(_, _, planned, length) {
+    length == options.round_length()
+      and last scenario.make_crashes returned made
+      and made == planned
+  }
+
+  claim Marsh.run_round.calls.size == options.rounds
+
   Options { sensors, seed, loss, repeat, late, delay, crash, downtime, .. } = options
-  deadline = options.deadline else default_deadline(sensors)
+  deadline = options.round_length()
   faults = Faults { loss, repeat, late, delay, late_by: deadline }
 
   // Each has its own stream, so that changing the faults leaves the map and the readings alone.
@@ -66,6 +95,10 @@ fn run(options: Options) {
 }
 
 fn main() -> u8 {
+  claim before run(given) {
+    last cli.read<Options>(_, _, _, _, _) returned parsed and given == parsed
+  }
+
   options = cli.read<Options>("marsh") catch e { return cli.report(e) }
   run(options)
   0

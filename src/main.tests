@@ -27,6 +27,44 @@ test "the seed decides the run" with scenarios {
   })
 }
 
+test "the defaults are those that the help and the notes give" with scenarios {
+  with_tool(() => {
+    spelled_out = "--sensors 24 --rounds 5 --seed 1 --loss 20 --repeat 10 --delay 4 --late 2"
+      + " --crash 20 --downtime 400 --deadline 200"
+    expect run_command("--trace") == run_command("--trace {spelled_out}")
+  })
+}
+
+// The times of the trace's events that have these words.
+fn ticks_of(words: Str, trace: Str) -> List<Int> {
+  trace.lines().filter(line => line.contains(words)).map(line => {
+    line.trim_prefix("  tick ").cut(':').0.to_int() else panic("not an event")
+  })
+}
+
+test "the delay decides how long messages take" with scenarios {
+  with_tool(() => {
+    calm = "--sensors 1 --rounds 1 --loss 0 --late 0 --crash 0 --trace"
+    expect ticks_of("picks", run_command("{calm} --delay 1").stdout) == [1]
+
+    // One of the base station's 200 beacons would get through if delays stopped at thousands.
+    slow = run_command("{calm} --delay 1000000000 --deadline 1000").stdout
+    expect ticks_of("picks", slow).is_empty() and slow.ends_with("missing 1\n")
+  })
+}
+
+test "the downtime decides how long nodes stay down" with scenarios {
+  with_tool(() => {
+    crashing = "--sensors 30 --rounds 1 --crash 100 --deadline 2000 --loss 100 --trace"
+    brief = run_command("{crashing} --downtime 1").stdout
+    expect ticks_of("crashes", brief).size == 31
+    expect ticks_of("restarts", brief) == ticks_of("crashes", brief).map(tick => tick + 1)
+
+    long = run_command("{crashing} --downtime 1000000000").stdout
+    expect ticks_of("crashes", long).size == 31 and ticks_of("restarts", long).is_empty()
+  })
+}
+
 test "an option that's out of range is refused" with scenarios {
   option = each(
     "--loss 101",
@@ -34,6 +72,9 @@ test "an option that's out of range is refused" with scenarios {
     "--sensors 0",
     "--rounds 0",
     "--delay 0",
+    "--downtime 0",
+    "--repeat 101",
+    "--late 101",
     "--deadline 72057594037927936",
   )
 

@@ -40,3 +40,25 @@ test "delays cover their range, and a late message takes longer" {
   late = trial_of(Faults { late: 100, late_by: 3 })
   expect Set.of(late.arrival_times).keys() == [2, 3, 4] and late.traffic.late == 1000
 }
+
+test "long delays are drawn from their whole range too" {
+  longest = each(10, 1000, 1_000_000_000_000_000)
+  (faults, shortest) = each(
+    (Faults { delay: longest, repeat: 100 }, 1),
+    (Faults { late_by: longest - 1, late: 100, repeat: 100 }, 2),
+  )
+
+  var rng = random.new(1), traffic = Traffic {}
+  draws = List.filled_by(500, _ => draw_delays(faults, edit rng, edit traffic))
+  for copy_number in 0..2 {
+    delays = draws.map(copies => copies[copy_number]).sorted()
+    expect shortest <= delays[0] <= shortest + longest / 50
+    expect longest - longest / 50 <= delays[499] <= longest
+  }
+}
+
+test "about as many messages are late as asked" {
+  Trial { arrival_times, traffic } = trial_of(Faults { late: 30, late_by: 50 })
+  expect 250 < traffic.late < 350
+  expect arrival_times.count(at => at > 1) == traffic.late
+}

@@ -17,6 +17,26 @@ test "made-up readings differ between gauges and between rounds, and are seldom 
   expect Set.of(rounds.map(readings => readings[0])).size >= 100
 }
 
+test "nodes crash about as often as asked, and the base station is one of them" {
+  var rng = random.new(1)
+  expect make_crashes(999, 0, 1, 1, edit rng).is_empty()
+  expect 250 < make_crashes(999, 30, 1, 1, edit rng).size < 350
+  expect make_crashes(3, 100, 1, 1, edit rng).map(crash => crash.node) == [base_id, 1, 2, 3]
+}
+
+test "crashes come at any time in the round, and last for any time up to the longest" {
+  deadline = each(1, 10, 1_000_000_000_000_000)
+  longest = each(1, 10, 1000, 1_000_000_000_000_000)
+  var rng = random.new(1)
+  crashes = make_crashes(499, 100, longest, deadline, edit rng)
+
+  times = crashes.map(crash => crash.at).sorted()
+  expect 0 <= times[0] <= deadline / 50 and deadline - deadline / 50 <= times[499] + 1 <= deadline
+
+  downtimes = crashes.map(crash => crash.downtime).sorted()
+  expect downtimes[0] <= 1 + longest / 50 and longest - longest / 50 <= downtimes[499] <= longest
+}
+
 // Each gauge reads its own power of two, and another in the next round. So a total says whose
 // readings are in it, whatever `make_readings` does.
 fn telltale_readings(sensors: Few, round: Int) -> List<Reading> {
