@@ -43,7 +43,12 @@ pub spec fn Base.agrees_with(self, rain: Rainfall) -> Bool {
   @saved.agrees_with(rain) and @best.agrees_with(rain) and @inbox.agrees_with(rain)
 }
 
+pub spec fn Base.remembers_only_saved(self) -> Bool {
+  identical(@best, @saved) and @inbox.is_empty() and @grew_at == 0 and @next_send == 0
+}
+
 pub fn Base.new(roster: BitSet, round: RoundNumber) -> Base {
+  claim result.remembers_only_saved()
   claim identical(result.roster, roster) and result.saved.round == round
   claim every rain: Rainfall { result.agrees_with(rain) }
 
@@ -101,6 +106,7 @@ pub fn Base.tick(edit self, now: Tick) -> Beacon? {
 
 // Forgets all that wasn't saved.
 pub fn Base.crash(edit self) {
+  claim @remembers_only_saved() and identical(@saved, old @saved)
   claim every rain: Rainfall {
     if (old self).agrees_with(rain) { @agrees_with(rain) }
   }

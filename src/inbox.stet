@@ -29,6 +29,8 @@ pub spec fn Inbox.agrees_with(self, rain: Rainfall) -> Bool {
   every _, held in @by_child { held.sum.agrees_with(rain) }
 }
 
+pub spec fn Inbox.is_empty(self) -> Bool { @by_child.size == 0 }
+
 pub fn Inbox.new(take roll_call: RollCall) -> Inbox { Inbox { roll_call, by_child: Map() } }
 
 pub fn Inbox.round(self) -> RoundNumber { @roll_call.round }

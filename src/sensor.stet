@@ -23,8 +23,13 @@ pub spec fn Sensor.agrees_with(self, rain: Rainfall) -> Bool {
   @own.agrees_with(rain) and @inbox.agrees_with(rain)
 }
 
+// It has no parent, no child's sum and no word of a roll call.
+pub spec fn Sensor.remembers_nothing(self) -> Bool {
+  @parent is none and @inbox.is_empty() and @inbox.roll_call.number == 0 and @next_send == 0
+}
+
 pub fn Sensor.new(id: NodeId, distance: Int, round: RoundNumber, reading: Reading) -> Sensor {
-  claim result.round() == round
+  claim result.round() == round and result.remembers_nothing()
   claim every rain: Rainfall {
     if rain.readings.get(id - 1) == reading { result.agrees_with(rain) }
   }

@@ -44,6 +44,16 @@ pub type Marsh {
   claim @network.is_no_later_than(@rain.round) and @base.saved.round == @rain.round
   claim every sensor in @sensors { sensor.round() == @rain.round }
 
+  // A node that's down has lost its memory, and learns nothing until it restarts.
+  claim if is_down(base_id, @restart_at) { @base.remembers_only_saved() }
+  claim every at, sensor in @sensors {
+    if is_down(at + 1, @restart_at) { sensor.remembers_nothing() }
+  }
+
+spec fn is_down(node: Int, restart_at: [Tick?]) -> Bool {
+  0 <= node < restart_at.size and restart_at[node] is not none
+}
+
 pub fn Marsh.new(sites: [Site], faults: Faults, take rng: Rng) -> Marsh {
   Marsh {
     sites,
@@ -114,12 +124,14 @@ fn Marsh.start_round(edit self, readings: [Reading]) {
 }
 
 fn fresh_sensor(id: NodeId, sites: [Site], rain: Rainfall) -> Sensor {
-  claim result.agrees_with(rain) and result.round() == rain.round
+  claim result.agrees_with(rain) and result.round() == rain.round and result.remembers_nothing()
 
   Sensor(id, sites[id].distance, rain.round, rain.readings[id - 1])
 }
 
 fn Marsh.crash(edit self, crash: Crash) {
+  // It's down for at least this long, even if it was down already.
+  claim @restart_at[crash.node] is some(restart) and restart >= @now + crash.downtime
   claim identical(@base.roster, old @base.roster)
 
   if crash.node == base_id {
@@ -163,6 +175,7 @@ fn Marsh.is_up(self, node: NodeId) -> Bool { @restart_at[node] is none }
 
 fn Marsh.deliver(edit self, envelope: Envelope) {
   proved require envelope.message.agrees_with(@rain)
+  proved require not is_down(envelope.receiver, @restart_at)
   claim identical(@base.roster, old @base.roster)
 
   Envelope { sender, receiver, message } = envelope
@@ -183,6 +196,7 @@ fn Marsh.deliver(edit self, envelope: Envelope) {
 }
 
 fn Marsh.tick_base(edit self) {
+  proved require not is_down(base_id, @restart_at)
   claim identical(@base.roster, old @base.roster)
 
   counted_before = @base.saved.count()
@@ -192,6 +206,8 @@ fn Marsh.tick_base(edit self) {
 }
 
 fn Marsh.tick_sensor(edit self, id: NodeId) {
+  proved require not is_down(id, @restart_at)
+
   parent_before = @sensors[id - 1].parent
   for send in @sensors[id - 1].tick(@now) {
     match send {

@@ -42,6 +42,43 @@ test "whichever node crashes and whenever, everyone counts once after it restart
   expect marsh.run_round(digits, [crash], 150).total_and_missing() == (1111, [])
 }
 
+test "a sensor that crashes forgets its parent, and picks one again when it's back" {
+  var marsh = diamond()
+  outcome = marsh.run_round(digits, [Crash { node: 4, at: 20, downtime: 1 }], 100)
+  expect outcome.happenings_at(4) is [:picked_parent(3), :crashed, :restarted, :picked_parent(3)]
+}
+
+test "a sensor that crashes forgets its children's sums" {
+  // Sensor 3 holds sensor 4's reading at tick 5, and hasn't yet passed it on.
+  var crashes: List<Crash> = [Crash { node: 4, at: 5, downtime: 500 }]
+  var spared = diamond(), struck = diamond()
+  expect spared.run_round(digits, crashes, 100).total_and_missing() == (1111, [])
+
+  crashes.push(Crash { node: 3, at: 5, downtime: 1 })
+  expect struck.run_round(digits, crashes, 100).total_and_missing() == (111, [4])
+}
+
+test "a sensor hears nothing while it's down" {
+  var marsh = diamond()
+  outcome = marsh.run_round(digits, [Crash { node: 4, at: 0, downtime: 50 }], 100)
+  expect outcome.happenings_at(4) is [:crashed, :restarted, :picked_parent(3)]
+}
+
+test "a base station that's down sends nothing" {
+  var marsh = diamond()
+  outcome = marsh.run_round(digits, [Crash { node: base_id, at: 0, downtime: 500 }], 100)
+  expect outcome.traffic.sent == 0
+}
+
+test "a node that crashes while it's down restarts at the later time" {
+  (downtime, restart) = each((5, 40), (50, 70))
+  crashes = [Crash { node: 4, at: 10, downtime: 30 }, Crash { node: 4, at: 20, downtime }]
+  var marsh = diamond()
+  events = marsh.run_round(digits, crashes, 100).events
+  outage = events.filter(event => event.happening is :crashed | :restarted)
+  expect outage.map(event => event.at) == [10, restart]
+}
+
 test "a dead sensor is missing, with those that it cuts off, until it restarts" {
   var marsh = diamond()
   crash = Crash { node: 3, at: 0, downtime: 200 }
