@@ -1,7 +1,7 @@
 // A simulated radio network, which loses, delays and repeats messages but never alters one.
 import random { Rng }
 import ./messages { Message, Tick }
-import ./rainfall { NodeId, Rainfall, RoundNumber }
+import ./rainfall { NodeId }
 
 pub type Percent = Int where 0 <= it <= 100
 
@@ -28,23 +28,15 @@ pub type Network {
   traffic: Traffic = Traffic {},
 }
 
-// The sums that it carries agree with this rainfall.
-pub spec fn Network.agrees_with(self, rain: Rainfall) -> Bool {
-  every _, due in @by_arrival {
-    every envelope in due { envelope.message.agrees_with(rain) }
-  }
-}
-
-// It carries no sum from a round after this one.
-pub spec fn Network.is_no_later_than(self, round: RoundNumber) -> Bool {
-  every _, due in @by_arrival {
-    every envelope in due { envelope.message.is_no_later_than(round) }
+// A copy of this envelope is on the air.
+pub spec fn Network.carries(self, envelope: Envelope) -> Bool {
+  any _, due in @by_arrival {
+    any held in due { identical(held, envelope) }
   }
 }
 
 pub fn Network.new(faults: Faults, take rng: Rng) -> Network {
-  claim result.is_no_later_than(0)
-  claim every rain: Rainfall { result.agrees_with(rain) }
+  claim every envelope: Envelope { not result.carries(envelope) }
 
   Network { faults, rng }
 }
@@ -52,14 +44,9 @@ pub fn Network.new(faults: Faults, take rng: Rng) -> Network {
 pub fn happens(chance: Percent, edit rng: Rng) -> Bool { rng.below(100) < chance }
 
 pub fn Network.send(edit self, now: Tick, envelope: Envelope) {
-  claim every rain: Rainfall {
-    if (old self).agrees_with(rain) and envelope.message.agrees_with(rain) { @agrees_with(rain) }
-  }
-
-  claim every round: RoundNumber {
-    if (old self).is_no_later_than(round) and envelope.message.is_no_later_than(round) {
-      @is_no_later_than(round)
-    }
+  // It neither makes up a message nor alters one.
+  claim every other: Envelope {
+    if @carries(other) { (old self).carries(other) or identical(other, envelope) }
   }
 
   for delay in draw_delays(@faults, edit @rng, edit @traffic) {
@@ -93,14 +80,9 @@ fn draw_delays(faults: Faults, edit rng: Rng, edit traffic: Traffic) -> List<Int
 
 // Removes and returns what arrives at this tick. Call it for every tick.
 pub fn Network.arrivals(edit self, now: Tick) -> List<Envelope> {
-  claim every rain: Rainfall {
-    if (old self).agrees_with(rain) {
-      @agrees_with(rain) and every envelope in result { envelope.message.agrees_with(rain) }
-    }
-  }
-
-  claim every round: RoundNumber {
-    if (old self).is_no_later_than(round) { @is_no_later_than(round) }
+  claim every envelope in result { (old self).carries(envelope) }
+  claim every envelope: Envelope {
+    if @carries(envelope) { (old self).carries(envelope) }
   }
 
   @by_arrival.swap_remove(now) else []

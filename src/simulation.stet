@@ -37,11 +37,17 @@ pub type Marsh {
   events: List<Event> = [],
 }
   // Every sum of this round, in any node or on the air, is exactly its contributors' readings.
-  claim @network.agrees_with(@rain) and @base.agrees_with(@rain)
+  claim @base.agrees_with(@rain)
+  claim every envelope: Envelope {
+    if @network.carries(envelope) { envelope.message.agrees_with(@rain) }
+  }
   claim every sensor in @sensors { sensor.agrees_with(@rain) }
 
   // So is every sum of the next round when that starts, since there are none yet.
-  claim @network.is_no_later_than(@rain.round) and @base.saved.round == @rain.round
+  claim @base.saved.round == @rain.round
+  claim every envelope: Envelope {
+    if @network.carries(envelope) { envelope.message.is_no_later_than(@rain.round) }
+  }
   claim every sensor in @sensors { sensor.round() == @rain.round }
 
   // A node that's down has lost its memory, and learns nothing until it restarts.
