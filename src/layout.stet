@@ -18,25 +18,66 @@ pub data Site { distance: Int, neighbors: List<NodeId> }
 data Point { x: Int, y: Int }
 
 fn Point.squared_distance(self, other: Point) -> Int {
+  claim result == squared_gap(self, other)
+
   (@x - other.x).pow(2) + (@y - other.y).pow(2)
 }
 
 // The number of cells along one side.
 pub fn width_for(sensors: Size) -> Int { sensors.isqrt() + 1 }
 
+// The base station is at distance 0, and each node is a neighbor of its own neighbors.
+pub spec fn is_sound(sites: [Site]) -> Bool {
+  sites.size > 0 and sites[base_id].distance == 0 and every id, site in sites {
+    every other in site.neighbors { other < sites.size and sites[other].neighbors.has(id) }
+  }
+}
+
 // Returns each node's site, starting with the base station's.
 pub fn scatter(sensors: Size, edit rng: Rng) -> List<Site> {
-  claim result.size == sensors + 1
+  claim result.size == sensors + 1 and is_sound(result)
 
   width = width_for(sensors)
-  points = List.filled_by(sensors + 1, id => place(id, width, edit rng))
+  survey(List.filled_by(sensors + 1, id => place(id, width, edit rng)), width)
+}
+
+fn survey(points: [Point], width: Int) -> List<Site> {
+  proved require width > 0 and points.size > 0
+  proved require every id, point in points { point.is_in_cell(id, width) }
+  claim result.size == points.size
+
+  // Each site's distance is its true one, and its neighbors are exactly the nodes in radio range.
+  claim every id, site in result { site.distance == squared_gap(points[id], points[base_id]) }
+  claim every id, site in result {
+    every other: NodeId { site.neighbors.has(other) == can_hear(id, other, points) }
+  }
+
   List.filled_by(points.size, id => Site {
     distance: points[id].squared_distance(points[base_id]),
     neighbors: in_range(id, points, width),
   })
 }
 
+spec fn squared_gap(a: Point, b: Point) -> Int {
+  (a.x - b.x) * (a.x - b.x) + (a.y - b.y) * (a.y - b.y)
+}
+
+spec fn can_hear(id: Int, other: Int, points: [Point]) -> Bool {
+  0 <= id < points.size
+    and 0 <= other < points.size
+    and other != id
+    and squared_gap(points[id], points[other]) <= radio_range * radio_range
+}
+
+spec fn Point.is_in_cell(self, id: Int, width: Int) -> Bool {
+  width > 0
+    and 0 <= @x - id % width * cell_width <= max_offset
+    and 0 <= @y - id / width * cell_width <= max_offset
+}
+
 fn place(id: Int, width: Int, edit rng: Rng) -> Point {
+  claim if id >= 0 and width > 0 { result.is_in_cell(id, width) }
+
   if id == base_id { return Point { x: 0, y: 0 } }
   Point {
     x: id % width * cell_width + rng.between(0, max_offset),
@@ -45,9 +86,29 @@ fn place(id: Int, width: Int, edit rng: Rng) -> Point {
 }
 
 fn in_range(id: Int, points: [Point], width: Int) -> List<NodeId> {
+  proved require width > 0 and 0 <= id < points.size
+  proved require every at, point in points { point.is_in_cell(at, width) }
+  claim every other: NodeId { result.has(other) == can_hear(id, other, points) }
+
+  prove every other in 0..points.size {
+    if can_hear(id, other, points) { is_within_reach(id, other, width) }
+  } by {
+    if can_hear(id, other, points) { heard_only_within_reach(id, other, points, width) }
+  }
+
   var neighbors = List<NodeId>()
-  for row in max(id / width - reach, 0)..=id / width + reach {
-    for column in max(id % width - reach, 0)..=min(id % width + reach, width - 1) {
+  for row in max(id / width - reach, 0)..id / width + reach + 1 {
+    invariant every node: NodeId {
+      neighbors.has(node) == (can_hear(id, node, points) and node / width < row)
+    }
+
+    for column in max(id % width - reach, 0)..min(id % width + reach + 1, width) {
+      invariant every node: NodeId {
+        neighbors.has(node)
+          == (can_hear(id, node, points)
+            and (node / width < row or (node / width == row and node % width < column)))
+      }
+
       other = row * width + column
       point = points.get(other) else continue
       if other != id and point.squared_distance(points[id]) <= radio_range.pow(2) {
@@ -57,4 +118,19 @@ fn in_range(id: Int, points: [Point], width: Int) -> List<NodeId> {
   }
 
   neighbors
+}
+
+spec fn is_within_reach(id: Int, other: Int, width: Int) -> Bool {
+  width > 0
+    and -reach <= id / width - other / width <= reach
+    and -reach <= id % width - other % width <= reach
+}
+
+proof fn heard_only_within_reach(id: Int, other: Int, points: [Point], width: Int) {
+  require can_hear(id, other, points)
+  require points[id].is_in_cell(id, width) and points[other].is_in_cell(other, width)
+  claim is_within_reach(id, other, width)
+
+  prove -radio_range <= points[id].x - points[other].x <= radio_range
+  prove -radio_range <= points[id].y - points[other].y <= radio_range
 }
