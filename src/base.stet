@@ -83,6 +83,7 @@ pub fn Base.tick(edit self, now: Tick) -> Beacon? {
     if (old self).agrees_with(rain) { @agrees_with(rain) }
   }
 
+  claim if result is some(beacon) { beacon.distance == 0 }
   claim if result is some(beacon) {
     every id: Int {
       beacon.roll_call.counted.has(id) == @saved.contributors.has(id)

@@ -33,6 +33,17 @@ pub spec fn is_sound(sites: [Site]) -> Bool {
   }
 }
 
+pub spec fn are_neighbors(id: Int, other: Int, sites: [Site]) -> Bool {
+  0 <= id < sites.size
+    and 0 <= other < sites.size
+    and sites[id].neighbors.has(other)
+    and sites[other].neighbors.has(id)
+}
+
+pub spec fn is_closer_neighbor(other: Int, id: Int, sites: [Site]) -> Bool {
+  are_neighbors(id, other, sites) and sites[other].distance < sites[id].distance
+}
+
 // Returns each node's site, starting with the base station's.
 pub fn scatter(sensors: Size, edit rng: Rng) -> List<Site> {
   claim result.size == sensors + 1 and is_sound(result)

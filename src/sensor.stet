@@ -16,6 +16,7 @@ pub type Sensor {
 }
   // Each step up the tree gets closer to the base station, so parents can't form a loop.
   claim if @parent is some(parent) { parent.distance < @distance }
+  claim every method { @distance == old @distance }
 
 pub spec fn Sensor.round(self) -> RoundNumber { @own.round }
 
@@ -28,8 +29,12 @@ pub spec fn Sensor.remembers_nothing(self) -> Bool {
   @parent is none and @inbox.is_empty() and @inbox.roll_call.number == 0 and @next_send == 0
 }
 
+pub spec fn Sensor.has_quiet_parent(self, now: Tick) -> Bool {
+  @parent is some(parent) and now - parent.heard_at >= quiet_after
+}
+
 pub fn Sensor.new(id: NodeId, distance: Int, round: RoundNumber, reading: Reading) -> Sensor {
-  claim result.round() == round and result.remembers_nothing()
+  claim result.distance == distance and result.round() == round and result.remembers_nothing()
   claim every rain: Rainfall {
     if rain.readings.get(id - 1) == reading { result.agrees_with(rain) }
   }
@@ -93,8 +98,12 @@ pub fn Sensor.tick(edit self, now: Tick) -> List<Send> {
     if (old self).agrees_with(rain) { @agrees_with(rain) }
   }
 
+  // Its sums go only to its parent, and its beacons give its own distance.
   claim every send in result {
-    if send is :to_parent(_, sum) { sum.round == @round() }
+    match send {
+      :to_parent(id, sum) => @parent?.id == id and sum.round == @round()
+      :to_neighbors(beacon) => beacon.distance == @distance
+    }
   }
 
   claim every rain: Rainfall {

@@ -4,7 +4,7 @@ import bitset { BitSet }
 import random { Rng }
 import ./base { Base, Report }
 import ./inbox { Verdict }
-import ./layout { Site }
+import ./layout { Site, are_neighbors, is_closer_neighbor }
 import ./messages { Beacon, Tick }
 import ./network { Envelope, Faults, Network, Ticks, Traffic }
 import ./rainfall { NodeId, Rainfall, Reading, base_id }
@@ -50,17 +50,41 @@ pub type Marsh {
   }
   claim every sensor in @sensors { sensor.round() == @rain.round }
 
+  // Each sensor's parent is a neighbor that's closer on the map, and not just by its own word.
+  claim layout.is_sound(@sites)
+  claim every at, sensor in @sensors { is_placed(sensor, at + 1, @sites) }
+  claim every envelope: Envelope {
+    if @network.carries(envelope) { fits_map(envelope, @sites) }
+  }
+
   // A node that's down has lost its memory, and learns nothing until it restarts.
   claim if is_down(base_id, @restart_at) { @base.remembers_only_saved() }
   claim every at, sensor in @sensors {
     if is_down(at + 1, @restart_at) { sensor.remembers_nothing() }
   }
 
+spec fn is_placed(sensor: Sensor, id: Int, sites: [Site]) -> Bool {
+  0 <= id < sites.size
+    and sensor.distance == sites[id].distance
+    and if sensor.parent is some(parent) { is_closer_neighbor(parent.id, id, sites) } else { true }
+}
+
+// Messages pass between neighbors. A beacon gives its sender's distance, and a sum moves closer.
+spec fn fits_map(envelope: Envelope, sites: [Site]) -> Bool {
+  Envelope { sender, receiver, message } = envelope
+  are_neighbors(sender, receiver, sites) and match message {
+    :beacon(beacon) => beacon.distance == sites[sender].distance
+    :sum(_, _) => is_closer_neighbor(receiver, sender, sites)
+  }
+}
+
 spec fn is_down(node: Int, restart_at: [Tick?]) -> Bool {
   0 <= node < restart_at.size and restart_at[node] is not none
 }
 
 pub fn Marsh.new(sites: [Site], faults: Faults, take rng: Rng) -> Marsh {
+  proved require layout.is_sound(sites)
+
   Marsh {
     sites,
     network: Network(faults, rng),
@@ -95,6 +119,16 @@ pub fn Marsh.run_round(
       not is_claimed and not is_missing
     }
   }
+
+  // Each sum is sent to its sender's parent of the moment.
+  claim before Marsh.send(marsh, envelope) {
+    if envelope.message is :sum(_, _) {
+      marsh.sensors.get(envelope.sender - 1) is some(sensor)
+        and sensor.parent?.id == envelope.receiver
+    }
+  }
+
+  claim never uses Network.send except [Marsh.send]
 
   @start_round(readings)
   crashes_at = crashes.group_by(crash => crash.at)
@@ -131,6 +165,7 @@ fn Marsh.start_round(edit self, readings: [Reading]) {
 
 fn fresh_sensor(id: NodeId, sites: [Site], rain: Rainfall) -> Sensor {
   claim result.agrees_with(rain) and result.round() == rain.round and result.remembers_nothing()
+  claim is_placed(result, id, sites)
 
   Sensor(id, sites[id].distance, rain.round, rain.readings[id - 1])
 }
@@ -156,6 +191,8 @@ fn Marsh.crash(edit self, crash: Crash) {
 }
 
 fn Marsh.step(edit self) {
+  // No sensor ends a tick with a parent that has gone quiet.
+  claim every sensor in @sensors { not sensor.has_quiet_parent(old @now) }
   claim identical(@base.roster, old @base.roster)
 
   for node in 0..@sites.size {
@@ -171,6 +208,10 @@ fn Marsh.step(edit self) {
 
   if @is_up(base_id) { @tick_base() }
   for id in 1..@sites.size {
+    invariant every at, sensor in @sensors {
+      if at + 1 < id { not sensor.has_quiet_parent(@now) }
+    }
+
     if @is_up(id) { @tick_sensor(id) }
   }
 
@@ -180,7 +221,7 @@ fn Marsh.step(edit self) {
 fn Marsh.is_up(self, node: NodeId) -> Bool { @restart_at[node] is none }
 
 fn Marsh.deliver(edit self, envelope: Envelope) {
-  proved require envelope.message.agrees_with(@rain)
+  proved require envelope.message.agrees_with(@rain) and fits_map(envelope, @sites)
   proved require not is_down(envelope.receiver, @restart_at)
   claim identical(@base.roster, old @base.roster)
 
@@ -219,7 +260,7 @@ fn Marsh.tick_sensor(edit self, id: NodeId) {
     match send {
       :to_neighbors(beacon) => @broadcast(id, beacon)
       :to_parent(receiver, sum) =>
-        @network.send(@now, Envelope { sender: id, receiver, message: :sum(sum, @now) })
+        @send(Envelope { sender: id, receiver, message: :sum(sum, @now) })
     }
   }
 
@@ -230,9 +271,19 @@ fn Marsh.tick_sensor(edit self, id: NodeId) {
 
 // Each neighbor's copy has a fate of its own.
 fn Marsh.broadcast(edit self, sender: NodeId, beacon: Beacon) {
-  for receiver in @sites[sender].neighbors {
-    @network.send(@now, Envelope { sender, receiver, message: :beacon(beacon) })
+  proved require sender < @sites.size and beacon.distance == @sites[sender].distance
+
+  for at in 0..@sites[sender].neighbors.size {
+    receiver = @sites[sender].neighbors[at]
+    @send(Envelope { sender, receiver, message: :beacon(beacon) })
   }
+}
+
+fn Marsh.send(edit self, envelope: Envelope) {
+  proved require envelope.message.agrees_with(@rain) and fits_map(envelope, @sites)
+  proved require envelope.message.is_no_later_than(@rain.round)
+
+  @network.send(@now, envelope)
 }
 
 fn Marsh.record(edit self, node: NodeId, take happening: Happening) {
