@@ -19,7 +19,7 @@ pub type Base {
   grew_at: Tick = 0,
   next_send: Tick = 0,
 }
-  claim @saved.round == @best.round
+  claim @saved.round == @best.round and @saved.round == @inbox.roll_call.round
 
   // A sensor stops sending its reading once a roll call counts it, so that reading has to be safe
   // from a crash, and in the total.
@@ -83,7 +83,10 @@ pub fn Base.tick(edit self, now: Tick) -> Beacon? {
     if (old self).agrees_with(rain) { @agrees_with(rain) }
   }
 
-  claim if result is some(beacon) { beacon.distance == 0 }
+  claim if result is some(beacon) {
+    beacon.distance == 0 and beacon.roll_call.round == @saved.round
+  }
+
   claim if result is some(beacon) {
     every id: Int {
       beacon.roll_call.counted.has(id) == @saved.contributors.has(id)

@@ -22,6 +22,14 @@ pub fn RollCall.first(round: RoundNumber) -> RollCall {
   RollCall { round, number: 0, counted: Frozen.of(BitSet.new()) }
 }
 
+// It's from an earlier round than `saved`, or else everyone that it counts is in `saved`.
+pub spec fn RollCall.is_backed_by(self, saved: Sum) -> Bool {
+  @round < saved.round
+    or (@round == saved.round and every id: Int {
+      if @counted.has(id) { saved.contributors.has(id) }
+    })
+}
+
 // An offer to be a parent, from a node that's this far from the base station.
 pub data Beacon { distance: Int, roll_call: RollCall }
 
@@ -35,4 +43,8 @@ pub spec fn Message.agrees_with(self, rain: Rainfall) -> Bool {
 
 pub spec fn Message.is_no_later_than(self, round: RoundNumber) -> Bool {
   if self is :sum(sum, _) { sum.round <= round } else { true }
+}
+
+pub spec fn Message.is_backed_by(self, saved: Sum) -> Bool {
+  if self is :beacon(beacon) { beacon.roll_call.is_backed_by(saved) } else { true }
 }

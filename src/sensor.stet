@@ -8,6 +8,7 @@ import ./sums { Sum }
 pub data Parent { id: NodeId, distance: Int, heard_at: Tick }
 
 pub type Sensor {
+  pub readonly id: NodeId,
   pub readonly distance: Int,  // From the base station.
   pub readonly parent: Parent? = none,
   own: Sum,
@@ -16,9 +17,14 @@ pub type Sensor {
 }
   // Each step up the tree gets closer to the base station, so parents can't form a loop.
   claim if @parent is some(parent) { parent.distance < @distance }
-  claim every method { @distance == old @distance }
+  claim every method { @id == old @id and @distance == old @distance }
+  claim every id: Int { @own.contributors.has(id) == (id == @id) }
+  claim @inbox.roll_call.round == @own.round
 
 pub spec fn Sensor.round(self) -> RoundNumber { @own.round }
+
+// The latest word that it has had of who's counted.
+pub spec fn Sensor.roll_call(self) -> RollCall { @inbox.roll_call }
 
 pub spec fn Sensor.agrees_with(self, rain: Rainfall) -> Bool {
   @own.agrees_with(rain) and @inbox.agrees_with(rain)
@@ -26,7 +32,11 @@ pub spec fn Sensor.agrees_with(self, rain: Rainfall) -> Bool {
 
 // It has no parent, no child's sum and no word of a roll call.
 pub spec fn Sensor.remembers_nothing(self) -> Bool {
-  @parent is none and @inbox.is_empty() and @inbox.roll_call.number == 0 and @next_send == 0
+  @parent is none
+    and @inbox.is_empty()
+    and @next_send == 0
+    and @inbox.roll_call.number == 0
+    and every id: Int { not @inbox.roll_call.counted.has(id) }
 }
 
 pub spec fn Sensor.has_quiet_parent(self, now: Tick) -> Bool {
@@ -34,12 +44,18 @@ pub spec fn Sensor.has_quiet_parent(self, now: Tick) -> Bool {
 }
 
 pub fn Sensor.new(id: NodeId, distance: Int, round: RoundNumber, reading: Reading) -> Sensor {
-  claim result.distance == distance and result.round() == round and result.remembers_nothing()
+  claim result.id == id and result.distance == distance and result.round() == round
+  claim result.remembers_nothing()
   claim every rain: Rainfall {
     if rain.readings.get(id - 1) == reading { result.agrees_with(rain) }
   }
 
-  Sensor { distance, own: Sum.of_reading(round, id, reading), inbox: Inbox(RollCall.first(round)) }
+  Sensor {
+    id,
+    distance,
+    own: Sum.of_reading(round, id, reading),
+    inbox: Inbox(RollCall.first(round)),
+  }
 }
 
 // Returns what became of the message, if it was a sum.
@@ -66,6 +82,10 @@ pub fn Sensor.receive(
   claim @parent == old @parent
     or (message is :beacon(beacon)
       and @parent == Parent { id: sender, distance: beacon.distance, heard_at: now })
+
+  // All that it believes about who's counted comes from a beacon.
+  claim identical(@roll_call(), (old self).roll_call())
+    or (message is :beacon(beacon) and identical(@roll_call(), beacon.roll_call))
 
   match message {
     :sum(sum, sent_at) => @inbox.offer(sender, Received { sum, sent_at, heard_at: now })
@@ -98,13 +118,23 @@ pub fn Sensor.tick(edit self, now: Tick) -> List<Send> {
     if (old self).agrees_with(rain) { @agrees_with(rain) }
   }
 
-  // Its sums go only to its parent, and its beacons give its own distance.
+  // Its sums go only to its parent, and its beacons give its own distance and roll call.
   claim every send in result {
     match send {
       :to_parent(id, sum) => @parent?.id == id and sum.round == @round()
-      :to_neighbors(beacon) => beacon.distance == @distance
+      :to_neighbors(beacon) =>
+        beacon.distance == @distance and identical(beacon.roll_call, @roll_call())
     }
   }
+
+  claim identical(@roll_call(), (old self).roll_call())
+
+  // While it has a parent, it sends its reading in every period until it's told that it's counted.
+  claim if @parent is not none and now >= old @next_send and not @roll_call().counted.has(@id) {
+    result is [_, :to_parent(_, sum)] and sum.contributors.has(@id)
+  }
+
+  claim @next_send == old @next_send or @next_send == now + send_period
 
   claim every rain: Rainfall {
     every send in result {

@@ -57,6 +57,12 @@ pub type Marsh {
     if @network.carries(envelope) { fits_map(envelope, @sites) }
   }
 
+  // Whoever this round's roll calls count, in a sensor or on the air, is safe from a crash.
+  claim every sensor in @sensors { sensor.roll_call().is_backed_by(@base.saved) }
+  claim every envelope: Envelope {
+    if @network.carries(envelope) { envelope.message.is_backed_by(@base.saved) }
+  }
+
   // A node that's down has lost its memory, and learns nothing until it restarts.
   claim if is_down(base_id, @restart_at) { @base.remembers_only_saved() }
   claim every at, sensor in @sensors {
@@ -65,6 +71,7 @@ pub type Marsh {
 
 spec fn is_placed(sensor: Sensor, id: Int, sites: [Site]) -> Bool {
   0 <= id < sites.size
+    and sensor.id == id
     and sensor.distance == sites[id].distance
     and if sensor.parent is some(parent) { is_closer_neighbor(parent.id, id, sites) } else { true }
 }
@@ -120,6 +127,19 @@ pub fn Marsh.run_round(
     }
   }
 
+  // Whoever any sensor was told is counted in this round is in the total, even if that sensor or
+  // the base station crashed afterward.
+  claim every Sensor.receive(_, _, _, message) returned _ {
+    message.is_backed_by(result.report.sum)
+  }
+
+  // No sensor ends the round believing in a reading that the total lacks, from whatever round.
+  claim every sensor in @sensors {
+    every id: Int {
+      if sensor.roll_call().counted.has(id) { result.report.sum.contributors.has(id) }
+    }
+  }
+
   // Each sum is sent to its sender's parent of the moment.
   claim before Marsh.send(marsh, envelope) {
     if envelope.message is :sum(_, _) {
@@ -133,6 +153,10 @@ pub fn Marsh.run_round(
   @start_round(readings)
   crashes_at = crashes.group_by(crash => crash.at)
   for tick in 0..deadline {
+    invariant every Sensor.receive(_, _, _, message) returned _ {
+      message.is_backed_by(@base.saved)
+    }
+
     if crashes_at.get(tick) is some(due) {
       for crash in due { @crash(crash) }
     }
@@ -171,6 +195,8 @@ fn fresh_sensor(id: NodeId, sites: [Site], rain: Rainfall) -> Sensor {
 }
 
 fn Marsh.crash(edit self, crash: Crash) {
+  claim identical(@base.saved, old @base.saved)
+
   // It's down for at least this long, even if it was down already.
   claim @restart_at[crash.node] is some(restart) and restart >= @now + crash.downtime
   claim identical(@base.roster, old @base.roster)
@@ -191,6 +217,9 @@ fn Marsh.crash(edit self, crash: Crash) {
 }
 
 fn Marsh.step(edit self) {
+  claim @base.saved.extends(old @base.saved)
+  claim every Sensor.receive(_, _, _, message) returned _ { message.is_backed_by(@base.saved) }
+
   // No sensor ends a tick with a parent that has gone quiet.
   claim every sensor in @sensors { not sensor.has_quiet_parent(old @now) }
   claim identical(@base.roster, old @base.roster)
@@ -203,6 +232,10 @@ fn Marsh.step(edit self) {
   }
 
   for envelope in @network.arrivals(@now) {
+    invariant every Sensor.receive(_, _, _, message) returned _ {
+      message.is_backed_by(@base.saved)
+    }
+
     if @is_up(envelope.receiver) { @deliver(envelope) }
   }
 
@@ -222,7 +255,9 @@ fn Marsh.is_up(self, node: NodeId) -> Bool { @restart_at[node] is none }
 
 fn Marsh.deliver(edit self, envelope: Envelope) {
   proved require envelope.message.agrees_with(@rain) and fits_map(envelope, @sites)
+  proved require envelope.message.is_backed_by(@base.saved)
   proved require not is_down(envelope.receiver, @restart_at)
+  claim identical(@base.saved, old @base.saved)
   claim identical(@base.roster, old @base.roster)
 
   Envelope { sender, receiver, message } = envelope
@@ -254,6 +289,7 @@ fn Marsh.tick_base(edit self) {
 
 fn Marsh.tick_sensor(edit self, id: NodeId) {
   proved require not is_down(id, @restart_at)
+  claim identical(@base, old @base)
 
   parent_before = @sensors[id - 1].parent
   for send in @sensors[id - 1].tick(@now) {
@@ -272,6 +308,7 @@ fn Marsh.tick_sensor(edit self, id: NodeId) {
 // Each neighbor's copy has a fate of its own.
 fn Marsh.broadcast(edit self, sender: NodeId, beacon: Beacon) {
   proved require sender < @sites.size and beacon.distance == @sites[sender].distance
+  proved require beacon.roll_call.is_backed_by(@base.saved)
 
   for at in 0..@sites[sender].neighbors.size {
     receiver = @sites[sender].neighbors[at]
@@ -282,6 +319,7 @@ fn Marsh.broadcast(edit self, sender: NodeId, beacon: Beacon) {
 fn Marsh.send(edit self, envelope: Envelope) {
   proved require envelope.message.agrees_with(@rain) and fits_map(envelope, @sites)
   proved require envelope.message.is_no_later_than(@rain.round)
+  proved require envelope.message.is_backed_by(@base.saved)
 
   @network.send(@now, envelope)
 }

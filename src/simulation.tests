@@ -101,3 +101,12 @@ test "sums that straggle into the next round are refused" {
   expect outcome.events.any(event => event.happening is :refused_round(_, 1))
   expect outcome.total_and_missing() == (1111, [])
 }
+
+test "last round's roll calls silence nobody, whenever the base station crashes" {
+  var marsh = diamond(Faults { late: 50, late_by: 200 })
+  first = marsh.run_round([5, 50, 500, 5000], [], 200)
+  expect first.happenings_at(base_id).has(:called_roll(4))
+
+  crash = Crash { node: base_id, at: 2 * each(0..40), downtime: each(1, 50) }
+  expect marsh.run_round(digits, [crash], 400).total_and_missing() == (1111, [])
+}

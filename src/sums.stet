@@ -41,6 +41,12 @@ pub fn Sum.of_reading(round: RoundNumber, sensor: NodeId, reading: Reading) -> S
   Sum { round, contributors: BitSet.of([sensor]), total: reading }
 }
 
+pub spec fn Sum.extends(self, earlier: Sum) -> Bool {
+  @round == earlier.round and every id: Int {
+    if earlier.contributors.has(id) { @contributors.has(id) }
+  }
+}
+
 pub fn Sum.count(self) -> Size { @contributors.count() }
 
 pub fn Sum.overlaps(self, sensors: BitSet) -> Bool { @contributors.has_any(sensors) }
