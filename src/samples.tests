@@ -1,7 +1,8 @@
-// Helpers for the tests of the nodes' rules.
+// Helpers for the tests of the nodes' rules, and of whole marshes.
 import bitset { BitSet }
+import ./layout { Site }
 import ./messages { RollCall }
-import ./rainfall { NodeId, Reading, RoundNumber }
+import ./rainfall { NodeId, Reading, RoundNumber, base_id }
 import ./sums { Sum }
 
 // Sensor 1 reads 1, sensor 2 reads 10, and so on, so each digit of a total says how many times one
@@ -16,4 +17,19 @@ pub fn sum_of(sensors: [NodeId], round: RoundNumber = 1) -> Sum {
 
 pub fn roll_call_of(number: Int, counted: [NodeId], round: RoundNumber = 1) -> RollCall {
   RollCall { round, number, counted: Frozen.of(BitSet.of(counted)) }
+}
+
+// The sensors that have no chain of live, ever closer neighbors to the base station.
+pub fn cut_off(sites: [Site], dead: [NodeId]) -> List<Int> {
+  ids = List.filled_by(sites.size, id => id)
+  var connected = Set.of([base_id])
+  for id in ids.sorted_by(each => sites[each].distance) {
+    has_parent = sites[id].neighbors.any(other => {
+      connected.has(other) and sites[other].distance < sites[id].distance
+    })
+
+    if has_parent and not dead.has(id) { connected.add(id) }
+  }
+
+  ids.filter(id => not connected.has(id))
 }

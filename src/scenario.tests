@@ -1,8 +1,9 @@
 // Whole marshes in made-up weather, judged against the readings themselves.
 import ./base { Report }
-import ./layout { Site }
+import ./layout
 import ./network { Faults }
 import ./rainfall { NodeId, base_id }
+import ./samples { cut_off }
 import ./simulation { Marsh }
 
 type Few = Int where 1 <= it <= 30
@@ -82,21 +83,6 @@ test "whatever fails, each total is exact, and each parent is a closer neighbor"
       expect site.neighbors.has(parent) and sites[parent].distance < site.distance
     }
   }
-}
-
-// The sensors that have no chain of live, ever closer neighbors to the base station.
-fn cut_off(sites: [Site], dead: [NodeId]) -> List<Int> {
-  ids = List.filled_by(sites.size, id => id)
-  var connected = Set.of([base_id])
-  for id in ids.sorted_by(each => sites[each].distance) {
-    has_parent = sites[id].neighbors.any(other => {
-      connected.has(other) and sites[other].distance < sites[id].distance
-    })
-
-    if has_parent and not dead.has(id) { connected.add(id) }
-  }
-
-  ids.filter(id => not connected.has(id))
 }
 
 test "once the crashes stop, only the dead and the cut off are missing" (

@@ -1,3 +1,6 @@
+import ./network { Percent, happens }
+import ./samples { cut_off }
+
 // Sensor 3 can reach the base station through 1 or through 2, and sensor 4 only through 3.
 fn diamond(faults: Faults = Faults {}) -> Marsh {
   sites: List<Site> = [
@@ -109,4 +112,73 @@ test "last round's roll calls silence nobody, whenever the base station crashes"
 
   crash = Crash { node: base_id, at: 2 * each(0..40), downtime: each(1, 50) }
   expect marsh.run_round(digits, [crash], 400).total_and_missing() == (1111, [])
+}
+
+// Any map at all, with ties in distance, dead ends and islands.
+fn tangle(sensors: Size, edit rng: Rng) -> List<Site> {
+  var sites: List<Site> = [Site { distance: 0, neighbors: [] }]
+  for id in 1..=sensors {
+    sites.push(Site { distance: rng.between(id / 2 + 1, id + 1), neighbors: [] })
+    for other in 0..id {
+      if not happens(if id - other <= 3 { 75 } else { 5 }, edit rng) { continue }
+      sites[id].neighbors.push(other)
+      sites[other].neighbors.push(id)
+    }
+  }
+
+  sites
+}
+
+// Crashes nodes at random, and returns the sensors that it killed for good.
+fn Marsh.run_storm(edit self, ticks: Int, edit rng: Rng) -> List<NodeId> {
+  var dead = List<NodeId>()
+  for _ in 0..ticks {
+    if happens(10, edit rng) {
+      node = rng.below(@sites.size)
+      is_fatal = node != base_id and happens(20, edit rng)
+      if is_fatal { dead.push(node) }
+      @crash(Crash { node, at: 0, downtime: if is_fatal { 1_000_000 } else { rng.between(1, 60) } })
+    }
+
+    @step()
+  }
+
+  dead
+}
+
+// Runs with no more faults, though the storm's stragglers still arrive.
+fn Marsh.run_settled(edit self, ticks: Int) {
+  var stormy = replace(edit @network, Network(Faults {}, random.new(1)))
+  for _ in 0..ticks {
+    for envelope in stormy.arrivals(@now) { @network.send(@now, envelope) }
+    @step()
+  }
+}
+
+test "on any map, once any storm settles, everyone with a chain of live parents is counted" (
+  seed: Int,
+) {
+  var rng = random.new(seed)
+  sites = tangle(rng.between(1, 16), edit rng)
+  faults = Faults {
+    loss: Percent(rng.between(0, 100)),
+    repeat: Percent(rng.between(0, 100)),
+    late: Percent(rng.between(0, 50)),
+    delay: Ticks(rng.between(1, 20)),
+    late_by: 150,
+  }
+
+  // The first round leaves its own stragglers on the air.
+  var marsh = Marsh(sites, faults, random.stream(seed, 1))
+  _ = marsh.run_round(List.filled(sites.size - 1, 1 << 20), [], 100)
+
+  marsh.start_round(List.filled_by(sites.size - 1, at => Reading(1 << at)))
+  dead = marsh.run_storm(rng.below(150), edit rng)
+  marsh.run_settled(500)
+
+  // A sensor that died or was cut off may have got its reading through first.
+  Report { sum, missing } = marsh.base.report()
+  expect missing.list().all(id => cut_off(sites, dead).has(id))
+  expect cut_off(sites, []).all(id => missing.has(id))
+  expect sum.total == sum.contributors.list().sum(id => 1 << (id - 1))
 }
