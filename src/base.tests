@@ -44,6 +44,23 @@ test "the roll isn't called while the total is growing" {
   expect base.counted_in_beacon(10 + settled_after) == [1, 2]
 }
 
+test "a dry gauge is counted, and saved by a roll call" {
+  var base = base_of_four()
+  base.receive(0, 2, :sum(Sum.of_reading(1, 2, 0), 0))
+  expect base.total_and_missing() == (0, [1, 3, 4])
+  expect base.counted_in_beacon(settled_after) == [2]
+}
+
+test "beacons go out every 5 ticks, and the roll is called after 15 with no growth" {
+  var base = base_of_four(), counts = List<(Tick, Int)>()
+  base.receive(0, 1, :sum(sum_of([1]), 0))
+  for now in 0..20 {
+    if base.tick(now) is some(beacon) { counts.push((now, beacon.roll_call.counted.count())) }
+  }
+
+  expect counts == [(0, 0), (5, 0), (10, 0), (15, 1)]
+}
+
 test "a large sum that overlaps two small ones doesn't shrink the total" {
   var base = base_of_four()
   base.receive(0, 1, :sum(sum_of([1, 3]), 0))

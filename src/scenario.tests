@@ -108,6 +108,24 @@ test "once the crashes stop, only the dead and the cut off are missing" (
   expect report.missing.list() == cut_off(sites, dead)
 }
 
+test "who's counted doesn't depend on what the gauges read, even if they're dry" (
+  seed: Int,
+  sensors: Few,
+) {
+  var rng = random.new(seed)
+  faults = Faults { loss: 50, repeat: 20, late: 10, delay: 6, late_by: 100 }
+  var wet = Marsh(layout.scatter(sensors, edit rng), faults, random.stream(seed, 1))
+  var dry = copy wet
+  crashes = make_crashes(sensors, 50, 60, 200, edit rng)
+
+  soaked = wet.run_round(telltale_readings(sensors, 1), crashes, 200)
+  parched = dry.run_round(List.filled(sensors, 0), crashes, 200)
+  expect parched.report.sum.total == 0
+  expect parched.report.missing.list() == soaked.report.missing.list()
+  expect parched.events.map(event => (event.at, event.node))
+    == soaked.events.map(event => (event.at, event.node))
+}
+
 test "in a storm sums really overlap, and everyone is still counted once" {
   // Each sensor reads its own power of two.
   readings = List.filled_by(30, at => Reading(1 << at))
