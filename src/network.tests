@@ -57,6 +57,16 @@ test "long delays are drawn from their whole range too" {
   }
 }
 
+test "a message arrives after just the delay that was drawn for it" (faults: Faults, now: u32) {
+  var network = Network(faults, random.new(1)), rng = random.new(1), traffic = Traffic {}
+  network.send(now, Envelope { sender: 2, receiver: 1, message: :sum(sum_of([2]), 0) })
+
+  delays = draw_delays(faults, edit rng, edit traffic)
+  expect delays.sum(delay => network.arrivals(now + delay).size) == delays.size
+  expect network.by_arrival.is_empty()
+  expect network.take_traffic() == traffic and network.take_traffic() == Traffic {}
+}
+
 test "about as many messages are late as asked" {
   Trial { arrival_times, traffic } = trial_of(Faults { late: 30, late_by: 50 })
   expect 250 < traffic.late < 350

@@ -91,6 +91,7 @@ spec fn is_down(node: Int, restart_at: [Tick?]) -> Bool {
 
 pub fn Marsh.new(sites: [Site], faults: Faults, take rng: Rng) -> Marsh {
   proved require layout.is_sound(sites)
+  claim before Network.new(given, _) { given == faults }
 
   Marsh {
     sites,
@@ -109,6 +110,9 @@ pub fn Marsh.run_round(
   deadline: Ticks,
 ) -> Outcome {
   require readings.size == @sites.size - 1
+
+  // The round runs to its deadline, and no further.
+  claim @now == old @now + deadline
 
   // The report is this round's, and its total is exactly the readings of the sensors that it
   // claims.
@@ -153,6 +157,7 @@ pub fn Marsh.run_round(
   @start_round(readings)
   crashes_at = crashes.group_by(crash => crash.at)
   for tick in 0..deadline {
+    invariant @now == old @now + tick
     invariant every Sensor.receive(_, _, _, message) returned _ {
       message.is_backed_by(@base.saved)
     }
@@ -217,6 +222,7 @@ fn Marsh.crash(edit self, crash: Crash) {
 }
 
 fn Marsh.step(edit self) {
+  claim @now == old @now + 1
   claim @base.saved.extends(old @base.saved)
   claim every Sensor.receive(_, _, _, message) returned _ { message.is_backed_by(@base.saved) }
 
