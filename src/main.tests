@@ -27,6 +27,28 @@ test "the seed decides the run" with scenarios {
   })
 }
 
+test "the README's examples are true" with scenarios {
+  with_tool(() => {
+    expect run_command("--rounds 3").stdout.lines() == [
+      "round 1: 127.9 mm from 24 of 24 sensors, complete",
+      "round 2: 228.0 mm from 23 of 24 sensors, missing 23",
+      "round 3: 63.4 mm from 24 of 24 sensors, complete",
+    ]
+
+    trace = run_command("--sensors 6 --rounds 1 --loss 60 --crash 40 --seed 108 --trace").stdout
+    expect trace.lines().last_items(8) == [
+      "  tick 44: sensor 2 gives up on sensor 4, which has gone quiet",
+      "  tick 46: sensor 2 picks sensor 1 as its parent",
+      "  tick 50: the base calls the roll with 2 counted",
+      "  tick 68: the base won't add sensor 1's sum of [2] to one that it overlaps",
+      "  tick 70: the base calls the roll with 6 counted",
+      "  tick 105: sensor 4 crashes",
+      "  messages: 939 sent, 564 lost, 35 repeated, 7 late",
+      "round 1: 84.7 mm from 6 of 6 sensors, complete",
+    ]
+  })
+}
+
 test "the defaults are those that the help and the notes give" with scenarios {
   with_tool(() => {
     spelled_out = "--sensors 24 --rounds 5 --seed 1 --loss 20 --repeat 10 --delay 4 --late 2"

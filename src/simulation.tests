@@ -32,6 +32,13 @@ test "on a calm network everyone is counted by the first roll call" {
   expect outcome.happenings_at(base_id) is [:called_roll(4)]
 }
 
+test "each round has its own events, timed from the start of the run" {
+  var marsh = diamond()
+  first = marsh.run_round(digits, [], 100)
+  second = marsh.run_round(digits, [], 100)
+  expect second.events.map(event => event.at) == first.events.map(event => event.at + 100)
+}
+
 test "a parent dies after passing a reading on, and its child counts once under a new parent" {
   var marsh = diamond()
   outcome = marsh.run_round(digits, [Crash { node: 1, at: 7, downtime: 500 }], 100)

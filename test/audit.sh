@@ -47,6 +47,10 @@ done
 audit 20 1
 audit 50 24 --deadline 1
 
+# A large marsh that's cut short has thousands of missing sensors to name.
+audit 1 3000 --deadline 30
+expect_text missing
+
 # A large marsh recovers from its overlaps by the default deadline.
 audit 1 3000 --crash 0
 expect_text '3000 of 3000 sensors, complete'
