@@ -101,6 +101,7 @@ fn in_range(id: Int, points: [Point], width: Int) -> List<NodeId> {
   proved require every at, point in points { point.is_in_cell(at, width) }
   claim every other: NodeId { result.has(other) == can_hear(id, other, points) }
 
+  // Searching the nearby cells misses nobody.
   prove every other in 0..points.size {
     if can_hear(id, other, points) { is_within_reach(id, other, width) }
   } by {
@@ -109,11 +110,8 @@ fn in_range(id: Int, points: [Point], width: Int) -> List<NodeId> {
 
   var neighbors = List<NodeId>()
   for row in max(id / width - reach, 0)..id / width + reach + 1 {
-    invariant every node: NodeId {
-      neighbors.has(node) == (can_hear(id, node, points) and node / width < row)
-    }
-
     for column in max(id % width - reach, 0)..min(id % width + reach + 1, width) {
+      // It has found everyone in range in the cells before this one.
       invariant every node: NodeId {
         neighbors.has(node)
           == (can_hear(id, node, points)

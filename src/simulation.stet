@@ -157,7 +157,6 @@ pub fn Marsh.run_round(
   @start_round(readings)
   crashes_at = crashes.group_by(crash => crash.at)
   for tick in 0..deadline {
-    invariant @now == old @now + tick
     invariant every Sensor.receive(_, _, _, message) returned _ {
       message.is_backed_by(@base.saved)
     }
