@@ -29,17 +29,22 @@ A round of 1,000 sensors takes about 0.15 s to simulate, and one of 20,000 about
 - **The deadline.** The base station reports its fullest total, and names the rest of the roster as missing.
 
 ## What's proved
-For any map, readings, losses, delays, repeats and crashes:
-- Two sums are added exactly when they're of the same round and share no sensor (`Sum.merge`).
-- Each round's total is exactly that round's readings of the sensors that it claims, each counted once (`Marsh.run_round`, which covers the nodes and the network together).
-- Each sensor on the roster is either claimed or named as missing, never both, and nobody else is either.
-- Whoever the base station counts in a roll call stays in that round's total, even if the base station crashes.
-- A sensor's parent has announced a shorter distance than its own, and is given up once it has gone quiet. A sensor with no parent takes the next closer node that offers in that round.
+These hold for any readings, losses, delays, repeats and crashes, and for any map on which neighbors hear each other and the base station is at distance 0. Every map that the command makes is proved to be one. The numbers are those of the rules in NOTES.md, and the claims are on `Marsh` and `Marsh.run_round`, which cover the nodes and the network together, unless another place is named.
+- **Totals (1 to 3).** Two sums are added exactly when they're of the same round and share no sensor (`Sum.merge`). Each round's total is exactly that round's readings of the sensors that it claims, each counted once.
+- **The missing (4).** Each sensor on the roster is either claimed or named as missing, never both, and nobody else is either.
+- **Parents (5).** A sensor's parent is its neighbor, and is closer to the base station on the map. Each sum is sent to its sender's parent of that moment. No sensor ends a tick with a parent that has gone quiet (`Marsh.step`), and one with no parent takes the next closer node whose beacon it receives in that round (`Sensor.receive`).
+- **The map (5).** Its distances are the true straight-line ones, and a node's neighbors are exactly the nodes in radio range (src/layout.stet).
+- **Roll calls (6).** If any sensor receives word that someone is counted in this round, that reading is in the round's total, whoever crashes afterward. A sensor never follows another round's roll call. Until it's told that it's counted, a sensor that has a parent includes its own reading whenever it's due to send (`Sensor.tick`).
+- **Crashes.** A node that's down receives and sends nothing. A sensor that's down has no parent, no child's sum and no roll call, and the base station has only what it saved.
+- **The options.** `--sensors`, `--loss`, `--repeat`, `--late`, `--delay`, `--crash` and `--downtime` reach the map, the network and the maker of crashes unchanged. There are `--rounds` rounds, and each lasts for exactly `--deadline` ticks (src/main.stet).
+
+The proofs stop at each round's `Report`, before it's printed. They take the model in NOTES.md as given: no message is forged or corrupted, a gauge reads the same after a restart, and what the base station has saved survives.
 
 ## What's only tested
-- That readings get through at all: an empty total that names everyone as missing would meet the proofs. In generated storms, once the crashes stop, only dead and cut-off sensors are missing at a generous deadline.
-- That sensors announce their true distances and pass roll calls on, and that the map gives each one a closer neighbor.
-- That the network really misbehaves as asked.
-- The options and the printed text. test/audit.sh checks the built program's totals against the readings that it prints.
+- That readings get through at all (7), and so that a lost parent's replacement ever offers itself. An empty total that names everyone as missing would meet the proofs. On generated maps, once a generated storm settles, only dead and cut-off sensors are missing at a generous deadline. Who's counted doesn't depend on the readings, even if they're all 0.
+- That the map gives each sensor a closer neighbor.
+- That messages are really lost, repeated and delayed, and that nodes really crash and restart, as often and for as long as asked.
+- That the made-up readings differ enough to show a wrong total.
+- The options' defaults and ranges, `--seed`, the trace, and the printed text, including the examples above. test/audit.sh checks the built program's totals and missing sensors against the readings that it prints.
 
-Overflow and indexes that the compiler couldn't prove safe are checked at run time.
+Overflow and indexes that the compiler couldn't prove safe are checked at run time, and so is that a round is given one reading for each sensor.
