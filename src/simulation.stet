@@ -314,6 +314,7 @@ fn Marsh.tick_sensor(edit self, id: NodeId) {
 fn Marsh.broadcast(edit self, sender: NodeId, beacon: Beacon) {
   proved require sender < @sites.size and beacon.distance == @sites[sender].distance
   proved require beacon.roll_call.is_backed_by(@base.saved)
+  proved require not is_down(sender, @restart_at)
 
   for at in 0..@sites[sender].neighbors.size {
     receiver = @sites[sender].neighbors[at]
@@ -325,6 +326,7 @@ fn Marsh.send(edit self, envelope: Envelope) {
   proved require envelope.message.agrees_with(@rain) and fits_map(envelope, @sites)
   proved require envelope.message.is_no_later_than(@rain.round)
   proved require envelope.message.is_backed_by(@base.saved)
+  proved require not is_down(envelope.sender, @restart_at)
 
   @network.send(@now, envelope)
 }
