@@ -87,6 +87,15 @@ test "the downtime decides how long nodes stay down" with scenarios {
   })
 }
 
+test "a node is back within the downtime, even if that's several rounds" with scenarios {
+  with_tool(() => {
+    options = "--sensors 1 --rounds 40 --deadline 5 --crash 100 --downtime 30 --trace"
+    trace = run_command(options).stdout
+    expect ticks_of("sensor 1 crashes", trace).first() == 0
+    expect ticks_of("sensor 1 restarts", trace).first() is some(restart) and restart <= 30
+  })
+}
+
 test "an option that's out of range is refused" with scenarios {
   option = each(
     "--loss 101",
