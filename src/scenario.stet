@@ -22,6 +22,8 @@ pub fn make_crashes(
   deadline: Ticks,
   edit rng: Rng,
 ) -> List<Crash> {
+  claim every crash in result { 0 <= crash.at < deadline and crash.downtime <= max_downtime }
+
   var crashes = List<Crash>()
   for node in 0..=sensors {
     if happens(chance, edit rng) {

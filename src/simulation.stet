@@ -69,6 +69,17 @@ pub type Marsh {
     if is_down(at + 1, @restart_at) { sensor.remembers_nothing() }
   }
 
+  // It restarts at just the time that was set when it went down, whatever happens in between.
+  claim @restart_at.size == @sites.size
+  claim every planned in @restart_at {
+    if planned is some(restart) { restart >= @now }
+  }
+  claim every method {
+    @restart_at.size == old @restart_at.size and every node, planned in old @restart_at {
+      if planned is some(restart) and restart >= @now { @restart_at[node] == restart }
+    }
+  }
+
 spec fn is_placed(sensor: Sensor, id: Int, sites: [Site]) -> Bool {
   0 <= id < sites.size
     and sensor.id == id
@@ -144,6 +155,9 @@ pub fn Marsh.run_round(
     }
   }
 
+  // The only crashes are those that were given.
+  claim before Marsh.crash(_, crash) { crashes.has(crash) }
+
   // Each sum is sent to its sender's parent of the moment.
   claim before Marsh.send(marsh, envelope) {
     if envelope.message is :sum(_, _) {
@@ -203,6 +217,14 @@ fn Marsh.crash(edit self, crash: Crash) {
 
   // It's down for at least this long, even if it was down already.
   claim @restart_at[crash.node] is some(restart) and restart >= @now + crash.downtime
+
+  // A node that's up goes down for just this long, and no other node does.
+  claim every node, planned in old @restart_at {
+    if planned is none {
+      @restart_at[node] == if node == crash.node { some(@now + crash.downtime) } else { none }
+    }
+  }
+
   claim identical(@base.roster, old @base.roster)
 
   if crash.node == base_id {
@@ -224,6 +246,11 @@ fn Marsh.step(edit self) {
   claim @now == old @now + 1
   claim @base.saved.extends(old @base.saved)
   claim every Sensor.receive(_, _, _, message) returned _ { message.is_backed_by(@base.saved) }
+
+  // Time alone takes no node down.
+  claim every node, planned in old @restart_at {
+    if planned is none { @restart_at[node] is none }
+  }
 
   // No sensor ends a tick with a parent that has gone quiet.
   claim every sensor in @sensors { not sensor.has_quiet_parent(old @now) }
