@@ -17,7 +17,7 @@
 ## Other rules
 - Every node starts a round on the same tick, and the tree is built afresh in each round. Messages in flight and downtime carry over.
 - A round always runs to its deadline. By default that's 100 ticks, plus 20 for each sensor along the marsh's side. A live sensor that doesn't get through in time is missing.
-- Messages that reach a node while it's down are lost. If it crashes again while it's down, it restarts at the later of the two times, so an outage can outlast `--downtime`.
+- Messages that reach a node while it's down are lost. It can't crash again until it has restarted, so a crash that's drawn for that time is skipped.
 - A sensor that crashes after the base station has saved its reading is still counted.
 - If the base station is down at the deadline, the report is what it had saved in that round, which may be nobody.
 - Readings are whole tenths of a millimeter. A gauge that reads 0 is counted, not missing.

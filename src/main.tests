@@ -31,7 +31,7 @@ test "the README's examples are true" with scenarios {
   with_tool(() => {
     expect run_command("--rounds 3").stdout.lines() == [
       "round 1: 127.9 mm from 24 of 24 sensors, complete",
-      "round 2: 228.0 mm from 23 of 24 sensors, missing 23",
+      "round 2: 219.4 mm from 22 of 24 sensors, missing 8 23",
       "round 3: 63.4 mm from 24 of 24 sensors, complete",
     ]
 

@@ -96,6 +96,7 @@ test "once the crashes stop, only the dead and the cut off are missing" (
   for node in 1..=sensors {
     if happens(death, edit rng) {
       dead.push(node)
+      crashes.retain(crash => crash.node != node)
       crashes.push(Crash { node, at: 0, downtime: 1000 })
     }
   }

@@ -10,7 +10,8 @@ import ./network { Envelope, Faults, Network, Ticks, Traffic }
 import ./rainfall { NodeId, Rainfall, Reading, base_id }
 import ./sensor { Sensor }
 
-// `at` counts from the start of the round. The downtime may run on into later rounds.
+// `at` counts from the start of the round. The downtime may run on into later rounds. A node that's
+// already down is spared.
 pub data Crash { node: NodeId, at: Tick, downtime: Ticks }
 
 pub type Happening =
@@ -214,9 +215,7 @@ fn fresh_sensor(id: NodeId, sites: [Site], rain: Rainfall) -> Sensor {
 
 fn Marsh.crash(edit self, crash: Crash) {
   claim identical(@base.saved, old @base.saved)
-
-  // It's down for at least this long, even if it was down already.
-  claim @restart_at[crash.node] is some(restart) and restart >= @now + crash.downtime
+  claim identical(@base.roster, old @base.roster)
 
   // A node that's up goes down for just this long, and no other node does.
   claim every node, planned in old @restart_at {
@@ -225,21 +224,15 @@ fn Marsh.crash(edit self, crash: Crash) {
     }
   }
 
-  claim identical(@base.roster, old @base.roster)
-
+  if not @is_up(crash.node) { return }
   if crash.node == base_id {
     @base.crash()
   } else {
     @sensors[crash.node - 1] = fresh_sensor(crash.node, @sites, @rain)
   }
 
-  until = @now + crash.downtime
-  if @restart_at[crash.node] is some(planned) {
-    @restart_at[crash.node] = max(planned, until)
-  } else {
-    @restart_at[crash.node] = until
-    @record(crash.node, :crashed)
-  }
+  @restart_at[crash.node] = @now + crash.downtime
+  @record(crash.node, :crashed)
 }
 
 fn Marsh.step(edit self) {

@@ -80,13 +80,13 @@ test "a base station that's down sends nothing" {
   expect outcome.traffic.sent == 0
 }
 
-test "a node that crashes while it's down restarts at the later time" {
-  (downtime, restart) = each((5, 40), (50, 70))
+test "a node that's down doesn't crash again, and restarts on time" {
+  downtime = each(5, 50)
   crashes = [Crash { node: 4, at: 10, downtime: 30 }, Crash { node: 4, at: 20, downtime }]
   var marsh = diamond()
   events = marsh.run_round(digits, crashes, 100).events
   outage = events.filter(event => event.happening is :crashed | :restarted)
-  expect outage.map(event => event.at) == [10, restart]
+  expect outage.map(event => event.at) == [10, 40]
 }
 
 test "a dead sensor is missing, with those that it cuts off, until it restarts" {
@@ -143,7 +143,7 @@ fn Marsh.run_storm(edit self, ticks: Int, edit rng: Rng) -> List<NodeId> {
     if happens(10, edit rng) {
       node = rng.below(@sites.size)
       is_fatal = node != base_id and happens(20, edit rng)
-      if is_fatal { dead.push(node) }
+      if is_fatal and @is_up(node) { dead.push(node) }
       @crash(Crash { node, at: 0, downtime: if is_fatal { 1_000_000 } else { rng.between(1, 60) } })
     }
 

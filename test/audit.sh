@@ -38,8 +38,8 @@ expect_text() {
   grep -qF -- "$1" out || { echo "the output never says '$1'"; exit 1; }
 }
 
-# A storm, in which every kind of trouble has to come up.
-audit 100 60 --loss 55 --repeat 40 --late 15 --crash 60 --downtime 120
+# A storm, in which every kind of trouble has to come up. Only about 1 round in 200 is complete.
+audit 1000 60 --loss 55 --repeat 40 --late 15 --crash 60 --downtime 120
 for text in complete missing 'the base crashes' restarts 'gone quiet' overlaps refuses; do
   expect_text "$text"
 done
