@@ -69,6 +69,16 @@ test "a large sum that overlaps two small ones doesn't shrink the total" {
   expect base.total_and_missing() == (1111, [])
 }
 
+test "a sum that overlaps nothing in the total is added, even if the total's parts are gone" {
+  var base = base_of_four()
+  base.receive(0, 1, :sum(sum_of([1, 3, 4]), 0))
+
+  // Sensor 1 has restarted, and forgotten its children.
+  base.receive(5, 1, :sum(sum_of([1]), 5))
+  base.receive(6, 2, :sum(sum_of([2]), 6))
+  expect base.total_and_missing() == (1111, [])
+}
+
 test "a crash keeps what a roll call counted, and the rest can be sent again" {
   var base = base_of_four()
   base.receive(0, 1, :sum(sum_of([1, 3]), 0))

@@ -96,6 +96,14 @@ test "a node is back within the downtime, even if that's several rounds" with sc
   })
 }
 
+test "a sensor whose sum arrives just before the deadline is counted" with scenarios {
+  with_tool(() => {
+    // Sensor 3's sum arrives alone. Sensor 6's is in one that overlaps the total.
+    options = "--sensors 6 --rounds 1 --crash 60 --downtime 30 --deadline 40 --loss 30 --seed 1364"
+    expect run_command(options).stdout == "round 1: 69.4 mm from 5 of 6 sensors, missing 6\n"
+  })
+}
+
 test "an option that's out of range is refused" with scenarios {
   option = each(
     "--loss 101",
