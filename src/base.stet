@@ -21,6 +21,9 @@ pub type Base {
 }
   claim @saved.round == @best.round and @saved.round == @inbox.roll_call.round
 
+  // It never holds a sum that it could add to its total. Only an overlap keeps one out.
+  claim @inbox.has_nothing_to_add(@best)
+
   // A sensor stops sending its reading once a roll call counts it, so that reading has to be safe
   // from a crash, and in the total.
   claim every id: Int {
@@ -64,6 +67,11 @@ pub fn Base.new(roster: BitSet, round: RoundNumber) -> Base {
 pub fn Base.receive(edit self, now: Tick, sender: NodeId, message: Message) -> ignorable Verdict? {
   claim every rain: Rainfall {
     if (old self).agrees_with(rain) and message.agrees_with(rain) { @agrees_with(rain) }
+  }
+
+  // A sum of this round is added unless it overlaps the total, or that child has sent a later one.
+  claim if message is :sum(sum, _) and sum.round == @saved.round and result != :outdated {
+    sum.has_nothing_to_add(@best)
   }
 
   :sum(sum, sent_at) = message else return none

@@ -15,6 +15,7 @@ pub data Received { sum: Sum, sent_at: Tick, heard_at: Tick }
 
 // Each child's sum is kept apart, so that the child's next one can replace it.
 pub type Inbox { pub readonly roll_call: RollCall, by_child: Map<NodeId, Received> }
+  claim every _, held in @by_child { held.sum.round == @roll_call.round }
 
 // What became of a sum that arrived.
 pub type Verdict =
@@ -31,6 +32,10 @@ pub spec fn Inbox.agrees_with(self, rain: Rainfall) -> Bool {
 
 pub spec fn Inbox.is_empty(self) -> Bool { @by_child.size == 0 }
 
+pub spec fn Inbox.has_nothing_to_add(self, total: Sum) -> Bool {
+  every _, held in @by_child { held.sum.has_nothing_to_add(total) }
+}
+
 pub fn Inbox.new(take roll_call: RollCall) -> Inbox { Inbox { roll_call, by_child: Map() } }
 
 pub fn Inbox.round(self) -> RoundNumber { @roll_call.round }
@@ -39,6 +44,11 @@ pub fn Inbox.offer(edit self, child: NodeId, received: Received) -> ignorable Ve
   claim identical(@roll_call, old @roll_call)
   claim every rain: Rainfall {
     if (old self).agrees_with(rain) and received.sum.agrees_with(rain) { @agrees_with(rain) }
+  }
+
+  // Only a sum that's no later than that child's last is outdated.
+  claim if result == :outdated {
+    (old @by_child).get(child) is some(held) and held.sent_at >= received.sent_at
   }
 
   sum = received.sum
@@ -86,6 +96,7 @@ pub fn Inbox.hear(edit self, roll_call: RollCall) {
 // added.
 pub fn Inbox.added_to(self, start: Sum) -> Sum {
   claim result.round == start.round
+  claim if start.round == @round() { @has_nothing_to_add(result) }
   claim every id: Int {
     if start.contributors.has(id) { result.contributors.has(id) }
   }
@@ -98,7 +109,11 @@ pub fn Inbox.added_to(self, start: Sum) -> Sum {
   held.sort_by_int(sum => -sum.count())
 
   var combined = start
-  for sum in held {
+  for at, sum in held {
+    invariant if start.round == @round() {
+      every earlier in held[..at] { earlier.has_nothing_to_add(combined) }
+    }
+
     invariant every rain: Rainfall {
       if @agrees_with(rain) and start.agrees_with(rain) { combined.agrees_with(rain) }
     }

@@ -47,6 +47,11 @@ pub spec fn Sum.extends(self, earlier: Sum) -> Bool {
   }
 }
 
+// It shares a sensor with `total`, or has none.
+pub spec fn Sum.has_nothing_to_add(self, total: Sum) -> Bool {
+  @contributors.is_empty() or @contributors.has_any(total.contributors)
+}
+
 pub fn Sum.count(self) -> Size { @contributors.count() }
 
 pub fn Sum.overlaps(self, sensors: BitSet) -> Bool { @contributors.has_any(sensors) }
