@@ -76,11 +76,14 @@ pub fn Base.receive(edit self, now: Tick, sender: NodeId, message: Message) -> i
 
   :sum(sum, sent_at) = message else return none
   verdict = @inbox.offer(sender, Received { sum, sent_at, heard_at: now })
-  combined = @inbox.added_to(@saved)
-  if combined.count() > @best.count() {
-    @best = combined
-    @grew_at = now
-  }
+
+  // The best total may hold readings that no child sends any more, so it's worth adding to. But it
+  // may also overlap a fuller sum, which only fits if the total is rebuilt.
+  extended = @inbox.added_to(@best)
+  rebuilt = @inbox.added_to(@saved)
+  fullest = if rebuilt.count() > extended.count() { rebuilt } else { extended }
+  if fullest.count() > @best.count() { @grew_at = now }
+  @best = fullest
 
   verdict
 }

@@ -94,3 +94,19 @@ test "a crash keeps what a roll call counted, and the rest can be sent again" {
   expect base.total_and_missing() == (111, [4])
   expect base.tick(31 + settled_after) is some(beacon) and beacon.roll_call.number == 2
 }
+
+test "whatever sums arrive, the total never shrinks, and takes each that doesn't overlap it" (
+  arrivals: List<(u8, u8)>,
+) {
+  roster = BitSet.of([1, 2, 3, 4, 5, 6, 7, 8])
+  var base = Base(roster, 1)
+  for now, (child, bits) in arrivals {
+    sum = sum_of(roster.list().filter(id => ((bits >> (id - 1)) & 1) == 1))
+    before = copy base.best
+    base.receive(now, 1 + child % 3, :sum(sum, now))
+    _ = base.tick(now)
+
+    gain = if sum.overlaps(before.contributors) { 0 } else { sum.count() }
+    expect base.best.count() >= before.count() + gain
+  }
+}
