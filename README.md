@@ -34,17 +34,16 @@ These hold for any readings, losses, delays, repeats and crashes, and for any ma
 - **The missing (4).** Each sensor on the roster is either claimed or named as missing, never both, and nobody else is either.
 - **Sums that arrive.** The base station never holds a sum that it could add to its total. It adds each sum of this round that it receives, unless that overlaps the total, or it holds one that the same child sent no earlier (`Base`, `Base.receive`, `Inbox.offer`).
 - **Parents (5).** A sensor's parent is its neighbor, and is closer to the base station on the map. Each sum is sent to its sender's parent of that moment. No sensor ends a tick with a parent that has gone quiet (`Marsh.step`), and one with no parent takes the next closer node whose beacon it receives in that round (`Sensor.receive`).
-- **The map (5).** Its distances are the true straight-line ones, and a node's neighbors are exactly the nodes in radio range (src/layout.stet).
-- **Roll calls (6).** If any sensor receives word that someone is counted in this round, that reading is in the round's total, whoever crashes afterward. A sensor never follows another round's roll call. Until it's told that it's counted, a sensor that has a parent includes its own reading whenever it's due to send (`Sensor.tick`).
+- **The map (5).** Its distances are the true straight-line ones, a node's neighbors are exactly the nodes in radio range, and every sensor has a closer one (src/layout.stet).
+- **Roll calls (6).** If any sensor receives word that someone is counted in this round, that reading is in the round's total, whoever crashes afterward. A sensor never follows another round's roll call. Until it's told that it's counted, a sensor that has a parent includes its own reading whenever it's due to send, and only sending makes it due later (`Sensor.tick`, `Sensor.receive`).
 - **Crashes.** A node that's down receives and sends nothing. A sensor that's down has no parent, no child's sum and no roll call, and the base station has only what it saved. A crash takes a working node down for just the time that was drawn for it, which is at most `--downtime`, and nothing shortens or lengthens that outage (`Marsh.crash`, `make_crashes`).
 - **The options.** `--sensors`, `--loss`, `--repeat`, `--late`, `--delay`, `--crash` and `--downtime` reach the map, the network and the maker of crashes unchanged. There are `--rounds` rounds, and each lasts for exactly `--deadline` ticks (src/main.stet).
 
-The proofs stop at each round's `Report`, before it's printed. They take the model in NOTES.md as given: no message is forged or corrupted, a gauge reads the same after a restart, and what the base station has saved survives.
+Each round's `Report` is proved to be printed, once and in order, as the line that `report_line` makes of it (src/main.stet). That line's words and numbers are only tested. The proofs take the model in NOTES.md as given: no message is forged or corrupted, a gauge reads the same after a restart, and what the base station has saved survives.
 
 ## What's only tested
 - That readings get through at all (7), and so that a lost parent's replacement ever offers itself. An empty total that names everyone as missing would meet the proofs. On generated maps, once a generated storm settles, only dead and cut-off sensors are missing at a generous deadline. Who's counted doesn't depend on the readings, even if they're all 0.
 - That the base station's total shrinks only when it crashes, and that of two sums that overlap, a node uses the fuller.
-- That the map gives each sensor a closer neighbor.
 - That messages are really lost, repeated and delayed, and that nodes really crash, as often as asked, and that delays and downtimes cover their whole ranges.
 - That the made-up readings differ enough to show a wrong total.
 - The options' defaults and ranges, `--seed`, the trace, and the printed text, including the examples above. test/audit.sh checks the built program's totals and missing sensors against the readings that it prints.

@@ -44,12 +44,24 @@ pub spec fn is_closer_neighbor(other: Int, id: Int, sites: [Site]) -> Bool {
   are_neighbors(id, other, sites) and sites[other].distance < sites[id].distance
 }
 
+pub spec fn has_closer_neighbor(id: Int, sites: [Site]) -> Bool {
+  any other in 0..sites.size { is_closer_neighbor(other, id, sites) }
+}
+
 // Returns each node's site, starting with the base station's.
 pub fn scatter(sensors: Size, edit rng: Rng) -> List<Site> {
   claim result.size == sensors + 1 and is_sound(result)
+  claim every id in 1..result.size { has_closer_neighbor(id, result) }
 
   width = width_for(sensors)
-  survey(List.filled_by(sensors + 1, id => place(id, width, edit rng)), width)
+  points = List.filled_by(sensors + 1, id => place(id, width, edit rng))
+  sites = survey(points, width)
+  prove every id in 1..sites.size { has_closer_neighbor(id, sites) } by {
+    inward_is_closer(id, points, width)
+    prove is_closer_neighbor(inward(id, width), id, sites)
+  }
+
+  sites
 }
 
 fn survey(points: [Point], width: Int) -> List<Site> {
@@ -88,6 +100,7 @@ spec fn Point.is_in_cell(self, id: Int, width: Int) -> Bool {
 
 fn place(id: Int, width: Int, edit rng: Rng) -> Point {
   claim if id >= 0 and width > 0 { result.is_in_cell(id, width) }
+  claim if id == base_id { result == Point { x: 0, y: 0 } }
 
   if id == base_id { return Point { x: 0, y: 0 } }
   Point {
@@ -142,4 +155,22 @@ proof fn heard_only_within_reach(id: Int, other: Int, points: [Point], width: In
 
   prove -radio_range <= points[id].x - points[other].x <= radio_range
   prove -radio_range <= points[id].y - points[other].y <= radio_range
+}
+
+// The next cell toward the base station: diagonally, or else along the marsh's edge.
+spec fn inward(id: Int, width: Int) -> Int {
+  if width > 0 { max(id / width - 1, 0) * width + max(id % width - 1, 0) } else { base_id }
+}
+
+proof fn inward_is_closer(id: Int, points: [Point], width: Int) {
+  require 1 <= id < points.size and width > 0 and points[base_id] == Point { x: 0, y: 0 }
+  require every at, point in points { point.is_in_cell(at, width) }
+  claim can_hear(id, inward(id, width), points)
+  claim squared_gap(points[inward(id, width)], points[base_id])
+    < squared_gap(points[id], points[base_id])
+
+  spec other = inward(id, width)
+  prove other / width == max(id / width - 1, 0) and other % width == max(id % width - 1, 0)
+  prove 0 <= other < id
+  prove points[id].is_in_cell(id, width) and points[other].is_in_cell(other, width)
 }

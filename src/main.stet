@@ -1,5 +1,7 @@
 import cli
+import io
 import random
+import ./base { Report }
 import ./layout
 import ./network { Faults, Percent, Ticks }
 import ./output
@@ -49,6 +51,12 @@ fn print_trace(readings: [Reading], outcome: Outcome) {
   Console.print(output.traffic_line(outcome.traffic))
 }
 
+fn print_report(report: Report) {
+  claim io.printed() == "{output.report_line(report)}\n".bytes
+
+  Console.print(output.report_line(report))
+}
+
 fn run(options: Options) {
   // The marsh, its faults and its crashes are made from the options as they were given.
   claim before Marsh.new(sites, given, _) {
@@ -75,6 +83,14 @@ fn run(options: Options) {
 
   claim Marsh.run_round.calls.size == options.rounds
 
+  // Each round's report is printed as it was given, before the next round starts.
+  claim print_report.calls.size == options.rounds
+  claim before print_report(report) {
+    last Marsh.run_round returned outcome
+      and identical(report, outcome.report)
+      and print_report.calls.size == Marsh.run_round.calls.size - 1
+  }
+
   Options { sensors, seed, loss, repeat, late, delay, crash, downtime, .. } = options
   deadline = options.round_length()
   faults = Faults { loss, repeat, late, delay, late_by: deadline }
@@ -90,7 +106,7 @@ fn run(options: Options) {
     crashes = scenario.make_crashes(sensors, crash, downtime, deadline, edit crash_rng)
     outcome = marsh.run_round(readings, crashes, deadline)
     if options.trace { print_trace(readings, outcome) }
-    Console.print(output.report_line(outcome.report))
+    print_report(outcome.report)
   }
 }
 

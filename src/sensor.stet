@@ -83,6 +83,9 @@ pub fn Sensor.receive(
     or (message is :beacon(beacon)
       and @parent == Parent { id: sender, distance: beacon.distance, heard_at: now })
 
+  // Nothing that it hears puts off its next send.
+  claim @next_send == old @next_send
+
   // All that it believes about who's counted comes from a beacon.
   claim identical(@roll_call(), (old self).roll_call())
     or (message is :beacon(beacon) and identical(@roll_call(), beacon.roll_call))
@@ -134,7 +137,12 @@ pub fn Sensor.tick(edit self, now: Tick) -> List<Send> {
     result is [_, :to_parent(_, sum)] and sum.contributors.has(@id)
   }
 
-  claim @next_send == old @next_send or @next_send == now + send_period
+  claim @next_send
+    == if @parent is not none and now >= old @next_send {
+      now + send_period
+    } else {
+      old @next_send
+    }
 
   claim every rain: Rainfall {
     every send in result {

@@ -168,6 +168,7 @@ pub fn Marsh.run_round(
   }
 
   claim never uses Network.send except [Marsh.send]
+  claim never uses Sensor.receive except [Marsh.deliver]
 
   @start_round(readings)
   crashes_at = crashes.group_by(crash => crash.at)
@@ -284,6 +285,11 @@ fn Marsh.deliver(edit self, envelope: Envelope) {
   proved require not is_down(envelope.receiver, @restart_at)
   claim identical(@base.saved, old @base.saved)
   claim identical(@base.roster, old @base.roster)
+
+  // A sensor is told the true time and sender, which is all that it judges a quiet parent by.
+  claim before Sensor.receive(_, heard_at, heard_from, heard) {
+    heard_at == old @now and heard_from == envelope.sender and identical(heard, envelope.message)
+  }
 
   Envelope { sender, receiver, message } = envelope
   var verdict: Verdict? = none
