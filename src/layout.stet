@@ -58,7 +58,6 @@ pub fn scatter(sensors: Size, edit rng: Rng) -> List<Site> {
   sites = survey(points, width)
   prove every id in 1..sites.size { has_closer_neighbor(id, sites) } by {
     inward_is_closer(id, points, width)
-    prove is_closer_neighbor(inward(id, width), id, sites)
   }
 
   sites
