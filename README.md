@@ -32,7 +32,7 @@ A round of 1,000 sensors takes about 0.15 s to simulate, and one of 20,000 about
 These hold for any readings, losses, delays, repeats and crashes, and for any map on which neighbors hear each other and the base station is at distance 0. Every map that the command makes is proved to be one. The numbers are those of the rules in NOTES.md, and the claims are on `Marsh` and `Marsh.run_round`, which cover the nodes and the network together, unless another place is named.
 - **Totals (1 to 3).** Two sums are added exactly when they're of the same round and share no sensor (`Sum.merge`). Each round's total is exactly that round's readings of the sensors that it claims, each counted once.
 - **The missing (4).** Each sensor on the roster is either claimed or named as missing, never both, and nobody else is either.
-- **Sums that arrive.** The base station never holds a sum that it could add to its total. It adds each sum of this round that it receives, unless that overlaps the total, or it holds one that the same child sent no earlier (`Base`, `Base.receive`, `Inbox.offer`).
+- **Sums that arrive.** The base station never holds a sum that it could add to its total. It adds each sum of this round that it receives, unless that overlaps the total, or it holds one that the same child sent no earlier (`Base`, `Base.receive`).
 - **Parents (5).** A sensor's parent is its neighbor, and is closer to the base station on the map. Each sum is sent to its sender's parent of that moment. No sensor ends a tick with a parent that has gone quiet (`Marsh.step`), and one with no parent takes the next closer node whose beacon it receives in that round (`Sensor.receive`).
 - **The map (5).** Its distances are the true straight-line ones, a node's neighbors are exactly the nodes in radio range, and every sensor has a closer one (src/layout.stet).
 - **Roll calls (6).** If any sensor receives word that someone is counted in this round, that reading is in the round's total, whoever crashes afterward. A sensor never follows another round's roll call. Until it's told that it's counted, a sensor that has a parent includes its own reading whenever it's due to send, and only sending makes it due later (`Sensor.tick`, `Sensor.receive`).
@@ -43,7 +43,7 @@ Each round's `Report` is proved to be printed, once and in order, as the line th
 
 ## What's only tested
 - That readings get through at all (7), and so that a lost parent's replacement ever offers itself. An empty total that names everyone as missing would meet the proofs. On generated maps, once a generated storm settles, only dead and cut-off sensors are missing at a generous deadline. Who's counted doesn't depend on the readings, even if they're all 0.
-- That the base station's total shrinks only when it crashes, and that of two sums that overlap, a node uses the fuller.
+- That the base station's total shrinks only when it crashes, and that of two sums that overlap, a node tries the fuller first.
 - That messages are really lost, repeated and delayed, and that nodes really crash, as often as asked, and that delays and downtimes cover their whole ranges.
 - That the made-up readings differ enough to show a wrong total.
 - The options' defaults and ranges, `--seed`, the trace, and the printed text, including the examples above. test/audit.sh checks the built program's totals and missing sensors against the readings that it prints.

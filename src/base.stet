@@ -69,9 +69,9 @@ pub fn Base.receive(edit self, now: Tick, sender: NodeId, message: Message) -> i
     if (old self).agrees_with(rain) and message.agrees_with(rain) { @agrees_with(rain) }
   }
 
-  // A sum of this round is added unless it overlaps the total, or that child has sent a later one.
-  claim if message is :sum(sum, _) and sum.round == @saved.round and result != :outdated {
-    sum.has_nothing_to_add(@best)
+  // A sum of this round is added unless it overlaps the total, is a repeat or has been overtaken.
+  claim if message is :sum(sum, sent_at) and sum.round == @saved.round {
+    sum.has_nothing_to_add(@best) or (old @inbox).has_sum_since(sender, sent_at)
   }
 
   :sum(sum, sent_at) = message else return none

@@ -36,6 +36,11 @@ pub spec fn Inbox.has_nothing_to_add(self, total: Sum) -> Bool {
   every _, held in @by_child { held.sum.has_nothing_to_add(total) }
 }
 
+// It holds a sum that this child sent at this time or later.
+pub spec fn Inbox.has_sum_since(self, child: NodeId, sent_at: Tick) -> Bool {
+  @by_child.get(child) is some(held) and held.sent_at >= sent_at
+}
+
 pub fn Inbox.new(take roll_call: RollCall) -> Inbox { Inbox { roll_call, by_child: Map() } }
 
 pub fn Inbox.round(self) -> RoundNumber { @roll_call.round }
@@ -44,11 +49,6 @@ pub fn Inbox.offer(edit self, child: NodeId, received: Received) -> ignorable Ve
   claim identical(@roll_call, old @roll_call)
   claim every rain: Rainfall {
     if (old self).agrees_with(rain) and received.sum.agrees_with(rain) { @agrees_with(rain) }
-  }
-
-  // Only a sum that's no later than that child's last is outdated.
-  claim if result == :outdated {
-    (old @by_child).get(child) is some(held) and held.sent_at >= received.sent_at
   }
 
   sum = received.sum
