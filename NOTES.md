@@ -1,11 +1,7 @@
 # Notes
 
 ## Open questions
-- **What does "closer to the base station" measure?** Taken as straight-line distance, which a sensor is told when it's placed. So parents never form a loop, but a sensor whose closer neighbors are all down is missing, even if a detour exists.
-- **What survives a crash?** Taken as: a sensor forgets everything, but its clock still says which round it is, and its gauge gives the same reading for that round. The base station crashes too, and keeps only the total that it last saved.
-- **Can a message be corrupted or forged?** Taken as no, since the spec names only loss, delay and repeats.
-- **How large can a marsh be?** The spec gives no limit, so the upper bounds on `--sensors` and on times only rule out overflow. Memory grows with the square of the sensors (about 100 MB for 10,000, and over 2.5 GB for 200,000), and more slowly with the deadline. A run that's too large runs out of memory, and exits with 102 or is killed. The alternative is a limit, above which the command refuses to start.
-- **Should the default deadline allow for the faults?** It depends only on the marsh's size. So with `--delay 100` and no other fault, nearly every round is incomplete until `--deadline` is raised. The alternative is a default that grows with the delay and the loss.
+- **Can a sensor crash in a round for which its cell says `down`?** Taken as yes, since drawn crashes "still apply". Its outages are just those that it would have had with a reading, so one that starts in that round can run on into the next. The alternative is to skip that crash, like one that's drawn during another outage.
 
 ## Rules that must always hold
 1. No reading counts twice, even if it travels through both an old parent and a new one.
@@ -14,14 +10,27 @@
 4. An incomplete total names every missing sensor on the roster, and nobody else.
 5. A sensor's parent is a neighbor closer to the base station, and a parent that goes quiet is replaced.
 6. A sensor that's been told that it's counted is in that round's total.
-7. Once the network settles, and given time, every sensor that has a chain of working parents is counted.
+7. Once the network settles, and given time, every sensor that has a reading and a working chain is counted. A chain leads from a sensor to the base station, each hop to a strictly closer neighbor.
+8. A gauge whose cell is empty or `down` is named as missing in that round, and is never counted, even as 0.
+9. With `--why`, each missing sensor gets exactly one reason, the first that's true. `--why` changes no total.
+
+These hold on every map that's accepted, as well as on the made-up ones.
 
 ## Other rules
+- "Closer" is by straight-line distance, and the base station is closer than any sensor, even one on the same spot. So a sensor whose closer neighbors are all down is missing, even if a detour exists.
+- A sensor that crashes forgets everything, but its clock still says which round it is, and its gauge gives the same reading for that round. The base station keeps only the total that it last saved.
+- No message is corrupted or forged.
+- There's no limit on size. The upper bounds on `--sensors` and on times only rule out overflow. A run that's too large runs out of memory, and exits with 102 or is killed.
 - Every node starts a round on the same tick, and the tree is built afresh in each round. Messages in flight and downtime carry over.
-- A round always runs to its deadline. By default that's 100 ticks, plus 20 for each sensor along the marsh's side. A live sensor that doesn't get through in time is missing, and so is one whose reading only arrives in a sum that overlaps the total.
-- Messages that reach a node while it's down are lost. It can't crash again until it has restarted, so a crash that's drawn for that time is skipped.
+- A round always runs to its deadline. By default that's 100 ticks, plus 20 for each sensor along a made-up marsh's side. With `--map` it's 100, plus 20 for each hop in the longest of the sensors' shortest chains, or just 100 if no sensor has a chain. The default ignores the faults. A live sensor that doesn't get through in time is missing, and so is one whose reading only arrives in a sum that overlaps the total.
+- Messages that reach a node while it's down are lost. A node that has crashed can't crash again until it has restarted, so a crash that's drawn for that time is skipped.
+- A gauge whose cell is empty still relays for others. One whose cell is `down` is off for the whole round, which neither shortens nor lengthens a drawn outage. The trace shows its drawn crashes and restarts, but not its going off and on.
+- For `--why`, a node "was down" if it was down for at least one tick of the round. One that restarts on the round's first tick wasn't.
 - A sensor that crashes after the base station has saved its reading is still counted.
 - If the base station is down at the deadline, the report is what it had saved in that round, which may be nobody.
 - Readings are whole tenths of a millimeter. A gauge that reads 0 is counted, not missing.
-- The trace counts ticks from the start of the run.
-- An incomplete total is a normal result, and exits with 0. A bad option exits with 2.
+- The trace counts ticks from the start of the run. It gives an earlier round by its number, counted from 1, since labels may repeat.
+- In both files, blank lines are skipped, spaces are part of a cell, and case matters, so `Base` is a sensor and `Down` is refused. They have to be UTF-8.
+- A position is digits, with an optional sign. A reading is digits, with an optional point and one more digit, so `.5`, `5.` and `+5` are refused. A line break in a label means a CR or an LF.
+- A refusal gives the first fault that's found. For a row that spans lines, it gives the line on which the row starts.
+- An incomplete total is a normal result, and exits with 0. A bad option or file exits with 2, before any round is printed.
