@@ -5,7 +5,7 @@ import ./base { Report }
 import ./layout
 import ./network { Faults, Percent, Ticks }
 import ./output
-import ./rainfall { Reading }
+import ./rainfall { Gauge }
 import ./scenario
 import ./simulation { Marsh, Outcome }
 
@@ -45,8 +45,8 @@ fn Options.round_length(self) -> Ticks {
   @deadline else (100 + 20 * layout.width_for(@sensors))
 }
 
-fn print_trace(readings: [Reading], outcome: Outcome) {
-  for at, reading in readings { Console.print(output.reading_line(at + 1, reading)) }
+fn print_trace(gauges: [Gauge], outcome: Outcome) {
+  for at, gauge in gauges { Console.print(output.reading_line(at + 1, gauge)) }
   for event in outcome.events { Console.print(output.event_line(event)) }
   Console.print(output.traffic_line(outcome.traffic))
 }
@@ -102,10 +102,10 @@ fn run(options: Options) {
   var marsh = Marsh(layout.scatter(sensors, edit map_rng), faults, random.stream(seed, 3))
 
   for _ in 0..options.rounds {
-    readings = scenario.make_readings(sensors, edit rain_rng)
+    gauges = scenario.make_readings(sensors, edit rain_rng)
     crashes = scenario.make_crashes(sensors, crash, downtime, deadline, edit crash_rng)
-    outcome = marsh.run_round(readings, crashes, deadline)
-    if options.trace { print_trace(readings, outcome) }
+    outcome = marsh.run_round(gauges, crashes, deadline)
+    if options.trace { print_trace(gauges, outcome) }
     print_report(outcome.report)
   }
 }

@@ -2,7 +2,7 @@
 import bitset { BitSet }
 import ./base { Report }
 import ./network { Traffic }
-import ./rainfall { NodeId, Reading, base_id }
+import ./rainfall { Gauge, NodeId, base_id }
 import ./simulation { Event, Happening }
 
 pub fn report_line(report: Report) -> Text {
@@ -13,8 +13,11 @@ pub fn report_line(report: Report) -> Text {
   "round {report.sum.round}: {millimeters(report.sum.total)} mm from {share}, {status}"
 }
 
-pub fn reading_line(sensor: NodeId, reading: Reading) -> Text {
-  "  {name(sensor)} reads {millimeters(reading)} mm"
+pub fn reading_line(sensor: NodeId, gauge: Gauge) -> Text {
+  match gauge {
+    :reads(reading) => "  {name(sensor)} reads {millimeters(reading)} mm"
+    :blank | :off => "  {name(sensor)} has no reading"
+  }
 }
 
 pub fn event_line(event: Event) -> Text {

@@ -38,3 +38,10 @@ expect line_at_nine(3, :found_overlap(4, BitSet.of([5, 4])))
 
 expect traffic_line(Traffic { sent: 4, lost: 3, repeated: 2, late: 1 })
   == "  messages: 4 sent, 3 lost, 2 repeated, 1 late"
+
+test reading_line {
+  3, :reads(0)   => "  sensor 3 reads 0.0 mm"
+  3, :reads(125) => "  sensor 3 reads 12.5 mm"
+  3, :blank      => "  sensor 3 has no reading"
+  3, :off        => "  sensor 3 has no reading"
+}

@@ -11,21 +11,35 @@ pub type RoundNumber = Size
 // Tenths of a millimeter. Whole numbers give the same total in whatever order they're added.
 pub type Reading = u32
 
-// One round's readings, starting with sensor 1's.
-pub data Rainfall { round: RoundNumber, readings: List<Reading> }
+// What one gauge does in one round.
+pub type Gauge =
+  | reads(Reading)
+  | blank  // It gives no reading, but its radio still relays for others.
+  | off    // It's down for the whole round.
+
+pub fn Gauge.reading(self) -> Reading? {
+  if self is :reads(reading) { reading } else { none }
+}
+
+// One round's gauges, starting with sensor 1's.
+pub data Rainfall { round: RoundNumber, gauges: List<Gauge> }
+
+pub spec fn Rainfall.reading_of(self, sensor: Int) -> Reading? {
+  if @gauges.get(sensor - 1) is some(:reads(reading)) { reading } else { none }
+}
 
 // Goes down the roster, and adds each sensor's reading once if it's in the set.
 pub spec fn Rainfall.total_of(self, sensors: BitSet) -> Int {
-  range_list(0, @readings.size).sum(at => @share(sensors, at))
+  range_list(0, @gauges.size).sum(at => @share(sensors, at))
 }
 
 spec fn Rainfall.share(self, sensors: BitSet, at: Int) -> Int {
-  if @readings.get(at) is some(reading) and sensors.has(at + 1) { Int(reading) } else { 0 }
+  if @reading_of(at + 1) is some(reading) and sensors.has(at + 1) { Int(reading) } else { 0 }
 }
 
 pub proof fn total_of_one(rain: Rainfall, sensors: BitSet, sensor: NodeId) {
   require every id: Int { sensors.has(id) == (id == sensor) }
-  claim if rain.readings.get(sensor - 1) is some(reading) { rain.total_of(sensors) == reading }
+  claim if rain.reading_of(sensor) is some(reading) { rain.total_of(sensors) == reading }
 }
 
 pub proof fn total_of_union(rain: Rainfall, left: BitSet, right: BitSet, both: BitSet) {

@@ -2,12 +2,14 @@
 import bitset { BitSet }
 import ./layout { Site }
 import ./messages { RollCall }
-import ./rainfall { NodeId, Reading, RoundNumber, base_id }
+import ./rainfall { Gauge, NodeId, Reading, RoundNumber, base_id }
 import ./sums { Sum }
 
 // Sensor 1 reads 1, sensor 2 reads 10, and so on, so each digit of a total says how many times one
 // sensor was counted.
 pub fn reading_of(sensor: NodeId) -> Reading { Reading(10.pow(sensor - 1)) }
+
+pub fn gauges_of(amounts: [Reading]) -> List<Gauge> { amounts.map(amount => :reads(amount)) }
 
 pub fn sum_of(sensors: [NodeId], round: RoundNumber = 1) -> Sum {
   var sum = Sum.empty(round)

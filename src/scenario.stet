@@ -1,7 +1,7 @@
 // Makes up each round's readings and crashes.
 import random { Rng }
 import ./network { Percent, Ticks, happens }
-import ./rainfall { Reading }
+import ./rainfall { Gauge, Reading }
 import ./simulation { Crash }
 
 // In tenths of a millimeter.
@@ -9,9 +9,9 @@ const heaviest_shower = 200
 
 // One shower falls on the whole marsh, and each gauge catches within half of its strength either
 // way.
-pub fn make_readings(sensors: Size, edit rng: Rng) -> List<Reading> {
+pub fn make_readings(sensors: Size, edit rng: Rng) -> List<Gauge> {
   strength = rng.between(0, heaviest_shower)
-  List.filled_by(sensors, _ => Reading(strength + rng.between(-strength / 2, strength / 2)))
+  List.filled_by(sensors, _ => :reads(Reading(strength + rng.between(-strength / 2, strength / 2))))
 }
 
 // Each node, including the base station, has this chance of crashing at some time in the round.

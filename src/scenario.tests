@@ -11,7 +11,7 @@ type Few = Int where 1 <= it <= 30
 // The checks of totals, here and in test/audit.sh, can only catch a wrong sum if readings differ.
 test "made-up readings differ between gauges and between rounds, and are seldom 0" {
   var rng = random.new(1)
-  rounds = List.filled_by(200, _ => make_readings(20, edit rng))
+  rounds = List.filled_by(200, _ => make_readings(20, edit rng).filter_map(each => each.reading()))
   expect rounds.all(readings => readings.size == 20)
   expect rounds.count(readings => not readings.has(0)) >= 190
   expect rounds.count(readings => Set.of(readings).size >= 10) >= 160
@@ -40,13 +40,14 @@ test "crashes come at any time in the round, and last for any time up to the lon
 
 // Each gauge reads its own power of two, and another in the next round. So a total says whose
 // readings are in it, whatever `make_readings` does.
-fn telltale_readings(sensors: Few, round: Int) -> List<Reading> {
-  List.filled_by(sensors, at => Reading(1 << ((at + round) % 32)))
+fn telltale_readings(sensors: Few, round: Int) -> List<Gauge> {
+  List.filled_by(sensors, at => :reads(Reading(1 << ((at + round) % 32))))
 }
 
-fn expect_exact(report: Report, readings: [Reading]) {
+fn expect_exact(report: Report, readings: [Gauge]) {
   claimed = report.sum.contributors.list()
-  expect report.sum.total == claimed.sum(id => Int(readings[id - 1]))
+  expect report.sum.total
+    == claimed.sum(id => Int(readings[id - 1].reading() else panic("it has no reading")))
   expect (claimed + report.missing.list()).sorted() == List.filled_by(readings.size, at => at + 1)
 }
 
@@ -120,7 +121,7 @@ test "who's counted doesn't depend on what the gauges read, even if they're dry"
   crashes = make_crashes(sensors, 50, 60, 200, edit rng)
 
   soaked = wet.run_round(telltale_readings(sensors, 1), crashes, 200)
-  parched = dry.run_round(List.filled(sensors, 0), crashes, 200)
+  parched = dry.run_round(List.filled(sensors, :reads(0)), crashes, 200)
   expect parched.report.sum.total == 0
   expect parched.report.missing.list() == soaked.report.missing.list()
   expect parched.events.map(event => (event.at, event.node))
@@ -129,7 +130,7 @@ test "who's counted doesn't depend on what the gauges read, even if they're dry"
 
 test "in a storm sums really overlap, and everyone is still counted once" {
   // Each sensor reads its own power of two.
-  readings = List.filled_by(30, at => Reading(1 << at))
+  readings = List.filled_by(30, at => Gauge.reads(Reading(1 << at)))
   var rng = random.new(7), overlaps = 0
   faults = Faults { loss: 60, repeat: 30, late: 5, delay: 8, late_by: 200 }
   var marsh = Marsh(layout.scatter(30, edit rng), faults, random.new(8))

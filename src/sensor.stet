@@ -1,5 +1,5 @@
 // The rules that a sensor follows. It starts afresh in each round and after each crash, with only
-// its number, its distance and its gauge's reading.
+// its number, its distance and its gauge's reading, if there is one.
 import ./inbox { Inbox, Received, Verdict }
 import ./messages { Beacon, Message, RollCall, Send, Tick, quiet_after, send_period }
 import ./rainfall { NodeId, Rainfall, Reading, RoundNumber }
@@ -11,17 +11,20 @@ pub type Sensor {
   pub readonly id: NodeId,
   pub readonly distance: Int,  // From the base station.
   pub readonly parent: Parent? = none,
-  own: Sum,
+  own: Sum,  // This is empty if the gauge gave no reading.
   inbox: Inbox,
   next_send: Tick = 0,
 }
   // Each step up the tree gets closer to the base station, so parents can't form a loop.
   claim if @parent is some(parent) { parent.distance < @distance }
   claim every method { @id == old @id and @distance == old @distance }
-  claim every id: Int { @own.contributors.has(id) == (id == @id) }
+  claim every id: Int { @own.contributors.has(id) == (id == @id and @has_reading()) }
+  claim every method { identical(@own, old @own) }
   claim @inbox.roll_call.round == @own.round
 
 pub spec fn Sensor.round(self) -> RoundNumber { @own.round }
+
+pub spec fn Sensor.has_reading(self) -> Bool { @own.contributors.has(@id) }
 
 // The latest word that it has had of who's counted.
 pub spec fn Sensor.roll_call(self) -> RollCall { @inbox.roll_call }
@@ -43,17 +46,17 @@ pub spec fn Sensor.has_quiet_parent(self, now: Tick) -> Bool {
   @parent is some(parent) and now - parent.heard_at >= quiet_after
 }
 
-pub fn Sensor.new(id: NodeId, distance: Int, round: RoundNumber, reading: Reading) -> Sensor {
+pub fn Sensor.new(id: NodeId, distance: Int, round: RoundNumber, reading: Reading?) -> Sensor {
   claim result.id == id and result.distance == distance and result.round() == round
-  claim result.remembers_nothing()
+  claim result.remembers_nothing() and result.has_reading() == (reading is not none)
   claim every rain: Rainfall {
-    if rain.readings.get(id - 1) == reading { result.agrees_with(rain) }
+    if rain.reading_of(id) == reading { result.agrees_with(rain) }
   }
 
   Sensor {
     id,
     distance,
-    own: Sum.of_reading(round, id, reading),
+    own: if reading is some(amount) { Sum.of_reading(round, id, amount) } else { Sum.empty(round) },
     inbox: Inbox(RollCall.first(round)),
   }
 }
@@ -133,7 +136,10 @@ pub fn Sensor.tick(edit self, now: Tick) -> List<Send> {
   claim identical(@roll_call(), (old self).roll_call())
 
   // While it has a parent, it sends its reading in every period until it's told that it's counted.
-  claim if @parent is not none and now >= old @next_send and not @roll_call().counted.has(@id) {
+  claim if @has_reading()
+      and @parent is not none
+      and now >= old @next_send
+      and not @roll_call().counted.has(@id) {
     result is [_, :to_parent(_, sum)] and sum.contributors.has(@id)
   }
 

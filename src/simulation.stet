@@ -7,11 +7,11 @@ import ./inbox { Verdict }
 import ./layout { Site, are_neighbors, is_closer_neighbor }
 import ./messages { Beacon, Tick }
 import ./network { Envelope, Faults, Network, Ticks, Traffic }
-import ./rainfall { NodeId, Rainfall, Reading, base_id }
+import ./rainfall { Gauge, NodeId, Rainfall, base_id }
 import ./sensor { Sensor }
 
-// `at` counts from the start of the round. The downtime may run on into later rounds. A node that's
-// already down is spared.
+// `at` counts from the start of the round. The downtime may run on into later rounds. A node that
+// hasn't restarted since its last crash is spared, but a sensor that's only off isn't.
 pub data Crash { node: NodeId, at: Tick, downtime: Ticks }
 
 pub type Happening =
@@ -32,8 +32,8 @@ pub type Marsh {
   network: Network,
   pub readonly rain: Rainfall,  // The current round's.
   base: Base,
-  sensors: List<Sensor> = [],  // These start with sensor 1, as the readings do.
-  restart_at: List<Tick?>,     // For each node that's down.
+  sensors: List<Sensor> = [],  // These start with sensor 1, as the gauges do.
+  restart_at: List<Tick?>,     // For each node that has crashed.
   now: Tick = 0,
   events: List<Event> = [],
 }
@@ -44,7 +44,12 @@ pub type Marsh {
   }
   claim every sensor in @sensors { sensor.agrees_with(@rain) }
 
-  // So is every sum of the next round when that starts, since there are none yet.
+  // A sensor has a reading to send whenever its gauge gave one.
+  claim every at, sensor in @sensors {
+    sensor.has_reading() == (@rain.reading_of(at + 1) is not none)
+  }
+
+  // Every sum of the next round is exact when that starts, since there are none yet.
   claim @base.saved.round == @rain.round
   claim every envelope: Envelope {
     if @network.carries(envelope) { envelope.message.is_no_later_than(@rain.round) }
@@ -65,12 +70,12 @@ pub type Marsh {
   }
 
   // A node that's down has lost its memory, and learns nothing until it restarts.
-  claim if is_down(base_id, @restart_at) { @base.remembers_only_saved() }
+  claim if is_down(base_id, @restart_at, @rain) { @base.remembers_only_saved() }
   claim every at, sensor in @sensors {
-    if is_down(at + 1, @restart_at) { sensor.remembers_nothing() }
+    if is_down(at + 1, @restart_at, @rain) { sensor.remembers_nothing() }
   }
 
-  // It restarts at just the time that was set when it went down, whatever happens in between.
+  // One that crashed restarts at just the time that was set then, whatever happens in between.
   claim @restart_at.size == @sites.size
   claim every planned in @restart_at {
     if planned is some(restart) { restart >= @now }
@@ -97,8 +102,9 @@ spec fn fits_map(envelope: Envelope, sites: [Site]) -> Bool {
   }
 }
 
-spec fn is_down(node: Int, restart_at: [Tick?]) -> Bool {
-  0 <= node < restart_at.size and restart_at[node] is not none
+spec fn is_down(node: Int, restart_at: [Tick?], rain: Rainfall) -> Bool {
+  (0 <= node < restart_at.size and restart_at[node] is not none)
+    or rain.gauges.get(node - 1) is some(:off)
 }
 
 pub fn Marsh.new(sites: [Site], faults: Faults, take rng: Rng) -> Marsh {
@@ -108,27 +114,22 @@ pub fn Marsh.new(sites: [Site], faults: Faults, take rng: Rng) -> Marsh {
   Marsh {
     sites,
     network: Network(faults, rng),
-    rain: Rainfall { round: 0, readings: [] },
+    rain: Rainfall { round: 0, gauges: [] },
     base: Base(BitSet.new(), 0),
     restart_at: List.filled(sites.size, none),
   }
 }
 
-// Runs the next round until its deadline, with one reading for each sensor.
-pub fn Marsh.run_round(
-  edit self,
-  readings: [Reading],
-  crashes: [Crash],
-  deadline: Ticks,
-) -> Outcome {
-  require readings.size == @sites.size - 1
+// Runs the next round until its deadline, with one gauge for each sensor.
+pub fn Marsh.run_round(edit self, gauges: [Gauge], crashes: [Crash], deadline: Ticks) -> Outcome {
+  require gauges.size == @sites.size - 1
 
   // The round runs to its deadline, and no further.
   claim @now == old @now + deadline
 
   // The report is this round's, and its total is exactly the readings of the sensors that it
   // claims.
-  claim @rain.round == old @rain.round + 1 and @rain.readings == readings
+  claim @rain.round == old @rain.round + 1 and @rain.gauges == gauges
   claim result.report.sum.round == @rain.round
   claim result.report.sum.total == @rain.total_of(result.report.sum.contributors)
 
@@ -136,10 +137,17 @@ pub fn Marsh.run_round(
   claim every id: Int {
     is_claimed = result.report.sum.contributors.has(id)
     is_missing = result.report.missing.has(id)
-    if 1 <= id <= readings.size {
+    if 1 <= id <= gauges.size {
       is_claimed != is_missing
     } else {
       not is_claimed and not is_missing
+    }
+  }
+
+  // A gauge that's blank or off is named as missing, and isn't counted, even as 0.
+  claim every at, gauge in gauges {
+    if gauge is :blank | :off {
+      result.report.missing.has(at + 1) and not result.report.sum.contributors.has(at + 1)
     }
   }
 
@@ -170,7 +178,7 @@ pub fn Marsh.run_round(
   claim never uses Network.send except [Marsh.send]
   claim never uses Sensor.receive except [Marsh.deliver]
 
-  @start_round(readings)
+  @start_round(gauges)
   crashes_at = crashes.group_by(crash => crash.at)
   for tick in 0..deadline {
     invariant every Sensor.receive(_, _, _, message) returned _ {
@@ -191,13 +199,13 @@ pub fn Marsh.run_round(
   }
 }
 
-fn Marsh.start_round(edit self, readings: [Reading]) {
-  claim @rain.round == old @rain.round + 1 and @rain.readings == readings
-  claim every id: Int { @base.roster.has(id) == (1 <= id <= readings.size) }
+fn Marsh.start_round(edit self, gauges: [Gauge]) {
+  claim @rain.round == old @rain.round + 1 and @rain.gauges == gauges
+  claim every id: Int { @base.roster.has(id) == (1 <= id <= gauges.size) }
 
-  rain = Rainfall { round: @rain.round + 1, readings }
+  rain = Rainfall { round: @rain.round + 1, gauges }
   var roster = BitSet.new(), sensors = List<Sensor>()
-  for at in 0..readings.size {
+  for at in 0..gauges.size {
     roster.add(at + 1)
     sensors.push(fresh_sensor(at + 1, @sites, rain))
   }
@@ -210,22 +218,23 @@ fn Marsh.start_round(edit self, readings: [Reading]) {
 fn fresh_sensor(id: NodeId, sites: [Site], rain: Rainfall) -> Sensor {
   claim result.agrees_with(rain) and result.round() == rain.round and result.remembers_nothing()
   claim is_placed(result, id, sites)
+  claim result.has_reading() == (rain.reading_of(id) is not none)
 
-  Sensor(id, sites[id].distance, rain.round, rain.readings[id - 1])
+  Sensor(id, sites[id].distance, rain.round, rain.gauges[id - 1].reading())
 }
 
 fn Marsh.crash(edit self, crash: Crash) {
   claim identical(@base.saved, old @base.saved)
   claim identical(@base.roster, old @base.roster)
 
-  // A node that's up goes down for just this long, and no other node does.
+  // A node that has no outage gets one of just this length, and no other node does.
   claim every node, planned in old @restart_at {
     if planned is none {
       @restart_at[node] == if node == crash.node { some(@now + crash.downtime) } else { none }
     }
   }
 
-  if not @is_up(crash.node) { return }
+  if @has_crashed(crash.node) { return }
   if crash.node == base_id {
     @base.crash()
   } else {
@@ -277,12 +286,16 @@ fn Marsh.step(edit self) {
   @now += 1
 }
 
-fn Marsh.is_up(self, node: NodeId) -> Bool { @restart_at[node] is none }
+fn Marsh.has_crashed(self, node: NodeId) -> Bool { @restart_at[node] is not none }
+
+fn Marsh.is_up(self, node: NodeId) -> Bool {
+  not @has_crashed(node) and (node == base_id or @rain.gauges[node - 1] is not :off)
+}
 
 fn Marsh.deliver(edit self, envelope: Envelope) {
   proved require envelope.message.agrees_with(@rain) and fits_map(envelope, @sites)
   proved require envelope.message.is_backed_by(@base.saved)
-  proved require not is_down(envelope.receiver, @restart_at)
+  proved require not is_down(envelope.receiver, @restart_at, @rain)
   claim identical(@base.saved, old @base.saved)
   claim identical(@base.roster, old @base.roster)
 
@@ -309,7 +322,7 @@ fn Marsh.deliver(edit self, envelope: Envelope) {
 }
 
 fn Marsh.tick_base(edit self) {
-  proved require not is_down(base_id, @restart_at)
+  proved require not is_down(base_id, @restart_at, @rain)
   claim identical(@base.roster, old @base.roster)
 
   counted_before = @base.saved.count()
@@ -319,7 +332,7 @@ fn Marsh.tick_base(edit self) {
 }
 
 fn Marsh.tick_sensor(edit self, id: NodeId) {
-  proved require not is_down(id, @restart_at)
+  proved require not is_down(id, @restart_at, @rain)
   claim identical(@base, old @base)
 
   parent_before = @sensors[id - 1].parent
@@ -340,7 +353,7 @@ fn Marsh.tick_sensor(edit self, id: NodeId) {
 fn Marsh.broadcast(edit self, sender: NodeId, beacon: Beacon) {
   proved require sender < @sites.size and beacon.distance == @sites[sender].distance
   proved require beacon.roll_call.is_backed_by(@base.saved)
-  proved require not is_down(sender, @restart_at)
+  proved require not is_down(sender, @restart_at, @rain)
 
   for at in 0..@sites[sender].neighbors.size {
     receiver = @sites[sender].neighbors[at]
@@ -352,7 +365,7 @@ fn Marsh.send(edit self, envelope: Envelope) {
   proved require envelope.message.agrees_with(@rain) and fits_map(envelope, @sites)
   proved require envelope.message.is_no_later_than(@rain.round)
   proved require envelope.message.is_backed_by(@base.saved)
-  proved require not is_down(envelope.sender, @restart_at)
+  proved require not is_down(envelope.sender, @restart_at, @rain)
 
   @network.send(@now, envelope)
 }

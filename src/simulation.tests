@@ -1,5 +1,6 @@
 import ./network { Percent, happens }
-import ./samples { cut_off }
+import ./rainfall { Reading }
+import ./samples { cut_off, gauges_of }
 
 // Sensor 3 can reach the base station through 1 or through 2, and sensor 4 only through 3.
 fn diamond(faults: Faults = Faults {}) -> Marsh {
@@ -15,7 +16,7 @@ fn diamond(faults: Faults = Faults {}) -> Marsh {
 }
 
 // Each digit of a total says how many times one sensor was counted.
-const digits: List<Reading> = [1, 10, 100, 1000]
+const digits: List<Gauge> = [:reads(1), :reads(10), :reads(100), :reads(1000)]
 
 fn Outcome.total_and_missing(self) -> (Int, List<NodeId>) {
   (@report.sum.total, @report.missing.list())
@@ -97,6 +98,47 @@ test "a dead sensor is missing, with those that it cuts off, until it restarts" 
   expect marsh.run_round(digits, [], 100).total_and_missing() == (1111, [])
 }
 
+fn digits_but(sensor: NodeId, gauge: Gauge) -> List<Gauge> {
+  var gauges = copy digits
+  gauges[sensor - 1] = gauge
+  gauges
+}
+
+test "a blank gauge is missing, but still relays, even after a crash" {
+  var marsh = diamond()
+  crashes = each(List<Crash>(), [Crash { node: 3, at: 4, downtime: 10 }])
+  expect marsh.run_round(digits_but(3, :blank), crashes, 100).total_and_missing() == (1011, [3])
+}
+
+test "a sensor that's off does nothing in that round, and is back for the next" {
+  var marsh = diamond()
+  _ = marsh.run_round(digits, [], 100)
+  outcome = marsh.run_round(digits_but(3, :off), [], 100)
+  expect outcome.total_and_missing() == (11, [3, 4]) and outcome.happenings_at(3).is_empty()
+  expect marsh.run_round(digits, [], 100).total_and_missing() == (1111, [])
+}
+
+test "a sensor that restarts while it's off stays off" {
+  var marsh = diamond()
+  outcome = marsh.run_round(digits_but(3, :off), [Crash { node: 3, at: 0, downtime: 1 }], 100)
+  expect outcome.total_and_missing() == (11, [3, 4])
+  expect outcome.happenings_at(3) is [:crashed, :restarted]
+}
+
+test "being off doesn't shorten an outage that began before or during that round" {
+  var marsh = diamond()
+  off_in = each(0, 1)
+  crash = Crash { node: 3, at: 0, downtime: 350 }
+  for round in 0..3 {
+    gauges = if round == off_in { digits_but(3, :off) } else { digits }
+    outcome = marsh.run_round(gauges, if round == 0 { [crash] } else { [] }, 100)
+    expect outcome.total_and_missing() == (11, [3, 4])
+  }
+
+  restarts = marsh.run_round(digits, [], 100).events.filter(event => event.happening is :restarted)
+  expect restarts.map(event => event.at) == [350]
+}
+
 test "a base station that's down at the deadline reports what it saved" {
   (at, total) = each((0, 0), (20, 0), (60, 1111))
   var marsh = diamond()
@@ -106,7 +148,7 @@ test "a base station that's down at the deadline reports what it saved" {
 
 test "sums that straggle into the next round are refused" {
   var marsh = diamond(Faults { late: 50, late_by: 200 })
-  _ = marsh.run_round([5, 50, 500, 5000], [], 100)
+  _ = marsh.run_round(gauges_of([5, 50, 500, 5000]), [], 100)
   outcome = marsh.run_round(digits, [], 1000)
   expect outcome.events.any(event => event.happening is :refused_round(_, 1))
   expect outcome.total_and_missing() == (1111, [])
@@ -114,7 +156,7 @@ test "sums that straggle into the next round are refused" {
 
 test "last round's roll calls silence nobody, whenever the base station crashes" {
   var marsh = diamond(Faults { late: 50, late_by: 200 })
-  first = marsh.run_round([5, 50, 500, 5000], [], 200)
+  first = marsh.run_round(gauges_of([5, 50, 500, 5000]), [], 200)
   expect first.happenings_at(base_id).has(:called_roll(4))
 
   crash = Crash { node: base_id, at: 2 * each(0..40), downtime: each(1, 50) }
@@ -143,7 +185,7 @@ fn Marsh.run_storm(edit self, ticks: Int, edit rng: Rng) -> List<NodeId> {
     if happens(10, edit rng) {
       node = rng.below(@sites.size)
       is_fatal = node != base_id and happens(20, edit rng)
-      if is_fatal and @is_up(node) { dead.push(node) }
+      if is_fatal and not @has_crashed(node) { dead.push(node) }
       @crash(Crash { node, at: 0, downtime: if is_fatal { 1_000_000 } else { rng.between(1, 60) } })
     }
 
@@ -164,6 +206,7 @@ fn Marsh.run_settled(edit self, ticks: Int) {
 
 test "on any map, once any storm settles, everyone with a chain of live parents is counted" (
   seed: Int,
+  has_gaps: Bool,
 ) {
   var rng = random.new(seed)
   sites = tangle(rng.between(1, 16), edit rng)
@@ -175,17 +218,30 @@ test "on any map, once any storm settles, everyone with a chain of live parents 
     late_by: 150,
   }
 
+  ids = List.filled_by(sites.size - 1, at => NodeId(at + 1))
+  blank = ids.filter(_ => has_gaps and happens(30, edit rng))
+  off = ids.filter(_ => has_gaps and happens(15, edit rng))
+
   // The first round leaves its own stragglers on the air.
   var marsh = Marsh(sites, faults, random.stream(seed, 1))
-  _ = marsh.run_round(List.filled(sites.size - 1, 1 << 20), [], 100)
+  _ = marsh.run_round(List.filled(sites.size - 1, :reads(1 << 20)), [], 100)
 
-  marsh.start_round(List.filled_by(sites.size - 1, at => Reading(1 << at)))
+  marsh.start_round(List.filled_by(sites.size - 1, at => {
+    if off.has(at + 1) {
+      :off
+    } else if blank.has(at + 1) {
+      :blank
+    } else {
+      :reads(Reading(1 << at))
+    }
+  }))
+
   dead = marsh.run_storm(rng.below(150), edit rng)
   marsh.run_settled(500)
 
   // A sensor that died or was cut off may have got its reading through first.
   Report { sum, missing } = marsh.base.report()
-  expect missing.list().all(id => cut_off(sites, dead).has(id))
-  expect cut_off(sites, []).all(id => missing.has(id))
+  expect missing.list().all(id => blank.has(id) or cut_off(sites, dead + off).has(id))
+  expect cut_off(sites, off).all(id => missing.has(id)) and blank.all(id => missing.has(id))
   expect sum.total == sum.contributors.list().sum(id => 1 << (id - 1))
 }

@@ -9,12 +9,12 @@ pub type Sum {
   pub readonly total: Int,
 }
 
-// If the sum is of this rainfall's round, it names only real sensors, and holds each one's reading
-// exactly once and nothing else.
+// If the sum is of this rainfall's round, it names only sensors that gave a reading, and holds each
+// one's reading exactly once and nothing else.
 pub spec fn Sum.agrees_with(self, rain: Rainfall) -> Bool {
   if @round == rain.round {
     @total == rain.total_of(@contributors) and every id: Int {
-      if @contributors.has(id) { 1 <= id <= rain.readings.size }
+      if @contributors.has(id) { rain.reading_of(id) is not none }
     }
   } else {
     true
@@ -33,7 +33,7 @@ pub fn Sum.of_reading(round: RoundNumber, sensor: NodeId, reading: Reading) -> S
   claim result.round == round and result.total == reading
   claim every id: Int { result.contributors.has(id) == (id == sensor) }
   claim every rain: Rainfall {
-    if rain.readings.get(sensor - 1) == reading { result.agrees_with(rain) }
+    if rain.reading_of(sensor) == reading { result.agrees_with(rain) }
   } by {
     rainfall.total_of_one(rain, result.contributors, sensor)
   }
