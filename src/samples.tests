@@ -1,7 +1,9 @@
 // Helpers for the tests of the nodes' rules, and of whole marshes.
 import bitset { BitSet }
+import random { Rng }
 import ./layout { Site }
 import ./messages { RollCall }
+import ./network { happens }
 import ./rainfall { Gauge, NodeId, Reading, RoundNumber, base_id }
 import ./sums { Sum }
 
@@ -19,6 +21,21 @@ pub fn sum_of(sensors: [NodeId], round: RoundNumber = 1) -> Sum {
 
 pub fn roll_call_of(number: Int, counted: [NodeId], round: RoundNumber = 1) -> RollCall {
   RollCall { round, number, counted: Frozen.of(BitSet.of(counted)) }
+}
+
+// Any map at all, with ties in distance, dead ends and islands.
+pub fn tangle(sensors: Size, edit rng: Rng) -> List<Site> {
+  var sites: List<Site> = [Site { distance: 0, neighbors: [] }]
+  for id in 1..=sensors {
+    sites.push(Site { distance: rng.between(id / 2 + 1, id + 1), neighbors: [] })
+    for other in 0..id {
+      if not happens(if id - other <= 3 { 75 } else { 5 }, edit rng) { continue }
+      sites[id].neighbors.push(other)
+      sites[other].neighbors.push(id)
+    }
+  }
+
+  sites
 }
 
 // The sensors that have no chain of live, ever closer neighbors to the base station.

@@ -1,6 +1,6 @@
 import ./network { Percent, happens }
 import ./rainfall { Reading }
-import ./samples { cut_off, gauges_of }
+import ./samples { cut_off, gauges_of, tangle }
 
 // Sensor 3 can reach the base station through 1 or through 2, and sensor 4 only through 3.
 fn diamond(faults: Faults = Faults {}) -> Marsh {
@@ -161,21 +161,6 @@ test "last round's roll calls silence nobody, whenever the base station crashes"
 
   crash = Crash { node: base_id, at: 2 * each(0..40), downtime: each(1, 50) }
   expect marsh.run_round(digits, [crash], 400).total_and_missing() == (1111, [])
-}
-
-// Any map at all, with ties in distance, dead ends and islands.
-fn tangle(sensors: Size, edit rng: Rng) -> List<Site> {
-  var sites: List<Site> = [Site { distance: 0, neighbors: [] }]
-  for id in 1..=sensors {
-    sites.push(Site { distance: rng.between(id / 2 + 1, id + 1), neighbors: [] })
-    for other in 0..id {
-      if not happens(if id - other <= 3 { 75 } else { 5 }, edit rng) { continue }
-      sites[id].neighbors.push(other)
-      sites[other].neighbors.push(id)
-    }
-  }
-
-  sites
 }
 
 // Crashes nodes at random, and returns the sensors that it killed for good.
