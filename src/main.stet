@@ -6,6 +6,7 @@ import ./layout
 import ./network { Faults, Percent, Ticks }
 import ./output
 import ./rainfall { Gauge }
+import ./reasons { Absence }
 import ./scenario
 import ./simulation { Marsh, Outcome }
 
@@ -26,6 +27,7 @@ data Options {
   downtime: Ticks = 400,  // the longest that a crashed node takes to restart
   deadline: Ticks?,       // how long a round lasts (by default, it grows with the marsh)
   trace: Bool,            // also print the readings, and what the nodes do
+  why: Bool,              // say why each missing sensor is missing
 }
 
 Options is cli.Cli {
@@ -55,6 +57,12 @@ fn print_report(report: Report) {
   claim io.printed() == "{output.report_line(report)}\n".bytes
 
   Console.print(output.report_line(report))
+}
+
+fn print_reasons(absences: [Absence]) {
+  claim io.printed() == absences.flat_map(absence => "{output.reason_line(absence)}\n".bytes)
+
+  for absence in absences { Console.print(output.reason_line(absence)) }
 }
 
 fn run(options: Options) {
@@ -91,6 +99,23 @@ fn run(options: Options) {
       and print_report.calls.size == Marsh.run_round.calls.size - 1
   }
 
+  // With --why, the reasons for that round's missing sensors follow it.
+  claim print_reasons.calls.size == if options.why { options.rounds } else { 0 }
+  claim before reasons.explain(missing, sites, gauges, was_down) {
+    last Marsh.new(placed, _, _) returned _
+      and placed == sites
+      and last Marsh.run_round(_, given, _, _) returned outcome
+      and given == gauges
+      and missing == outcome.report.missing.list()
+      and identical(was_down, outcome.was_down)
+  }
+
+  claim before print_reasons(absences) {
+    last reasons.explain returned explained
+      and explained == absences
+      and print_reasons.calls.size == print_report.calls.size - 1
+  }
+
   Options { sensors, seed, loss, repeat, late, delay, crash, downtime, .. } = options
   deadline = options.round_length()
   faults = Faults { loss, repeat, late, delay, late_by: deadline }
@@ -99,7 +124,8 @@ fn run(options: Options) {
   var map_rng = random.stream(seed, 0)
   var rain_rng = random.stream(seed, 1)
   var crash_rng = random.stream(seed, 2)
-  var marsh = Marsh(layout.scatter(sensors, edit map_rng), faults, random.stream(seed, 3))
+  sites = layout.scatter(sensors, edit map_rng)
+  var marsh = Marsh(sites, faults, random.stream(seed, 3))
 
   for _ in 0..options.rounds {
     gauges = scenario.make_readings(sensors, edit rain_rng)
@@ -107,6 +133,9 @@ fn run(options: Options) {
     outcome = marsh.run_round(gauges, crashes, deadline)
     if options.trace { print_trace(gauges, outcome) }
     print_report(outcome.report)
+    if options.why {
+      print_reasons(reasons.explain(outcome.report.missing.list(), sites, gauges, outcome.was_down))
+    }
   }
 }
 

@@ -123,3 +123,34 @@ test "an option that's out of range is refused" with scenarios {
     expect refusal.stderr.starts_with("marsh: {option.cut(' ').0} must be")
   })
 }
+
+test "--why gives a reason for each missing sensor" with scenarios {
+  with_tool(() => {
+    expect run_command("--sensors 3 --rounds 3 --crash 40 --seed 20 --why").stdout.lines() == [
+      "round 1: 33.7 mm from 3 of 3 sensors, complete",
+      "round 2: 0.0 mm from 0 of 3 sensors, missing 1 2 3",
+      "  1: base down",
+      "  2: base down",
+      "  3: down",
+      "round 3: 12.0 mm from 2 of 3 sensors, missing 3",
+      "  3: down",
+    ]
+  })
+}
+
+test "--why adds one line for each missing sensor, and changes no other" with scenarios {
+  options = "--sensors 8 --rounds 6 --loss 50 --crash 30 --deadline 60 --seed {each(1..5)}"
+  with_tool(() => {
+    var expected = List<Text>()
+    for line in run_command(options).stdout.lines() {
+      expected.push(line.cut(':').0)
+      missing = line.cut_text("missing ").1 else continue
+      for sensor in missing.words() { expected.push("  {sensor}") }
+    }
+
+    explained = run_command("{options} --why").stdout.lines()
+    expect expected.size > 6 and explained.map(line => "{line.cut(':').0}") == expected
+    expect explained.filter(line => line.starts_with("round"))
+      == run_command(options).stdout.lines()
+  })
+}

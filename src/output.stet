@@ -3,6 +3,7 @@ import bitset { BitSet }
 import ./base { Report }
 import ./network { Traffic }
 import ./rainfall { Gauge, NodeId, base_id }
+import ./reasons { Absence }
 import ./simulation { Event, Happening }
 
 pub fn report_line(report: Report) -> Text {
@@ -12,6 +13,8 @@ pub fn report_line(report: Report) -> Text {
   status = if report.missing.is_empty() { "complete" } else { "missing {ids(report.missing)}" }
   "round {report.sum.round}: {millimeters(report.sum.total)} mm from {share}, {status}"
 }
+
+pub fn reason_line(absence: Absence) -> Text { "  {absence.sensor}: {absence.reason.words}" }
 
 pub fn reading_line(sensor: NodeId, gauge: Gauge) -> Text {
   match gauge {

@@ -25,7 +25,8 @@ pub type Happening =
 
 pub data Event { at: Tick, node: NodeId, happening: Happening }
 
-pub data Outcome { report: Report, events: List<Event>, traffic: Traffic }
+// `was_down` has each node that was down for at least one tick of the round.
+pub data Outcome { report: Report, was_down: BitSet, events: List<Event>, traffic: Traffic }
 
 pub type Marsh {
   sites: List<Site>,
@@ -35,6 +36,7 @@ pub type Marsh {
   sensors: List<Sensor> = [],  // These start with sensor 1, as the gauges do.
   restart_at: List<Tick?>,     // For each node that has crashed.
   now: Tick = 0,
+  was_down: BitSet = BitSet.new(),
   events: List<Event> = [],
 }
   // Every sum of this round, in any node or on the air, is exactly its contributors' readings.
@@ -164,6 +166,17 @@ pub fn Marsh.run_round(edit self, gauges: [Gauge], crashes: [Crash], deadline: T
     }
   }
 
+  // A node was down if it was off, if an earlier outage ran into this round, or if it crashed. A
+  // crash on the very tick of a restart is skipped.
+  claim every node, planned in old @restart_at {
+    result.was_down.has(node)
+      == (gauges.get(node - 1) is some(:off)
+        or (planned is some(restart) and restart > old @now)
+        or any crash in crashes {
+          crash.node == node and 0 <= crash.at < deadline and planned != old @now + crash.at
+        })
+  }
+
   // The only crashes are those that were given.
   claim before Marsh.crash(_, crash) { crashes.has(crash) }
 
@@ -194,6 +207,7 @@ pub fn Marsh.run_round(edit self, gauges: [Gauge], crashes: [Crash], deadline: T
 
   Outcome {
     report: @base.report(),
+    was_down: @was_down,
     events: replace(edit @events, []),
     traffic: @network.take_traffic(),
   }
@@ -213,6 +227,7 @@ fn Marsh.start_round(edit self, gauges: [Gauge]) {
   @base = Base(roster, rain.round)
   @sensors = sensors
   @rain = rain
+  @was_down.clear()
 }
 
 fn fresh_sensor(id: NodeId, sites: [Site], rain: Rainfall) -> Sensor {
@@ -264,6 +279,8 @@ fn Marsh.step(edit self) {
       @restart_at[node] = none
       @record(node, :restarted)
     }
+
+    if not @is_up(node) { @was_down.add(node) }
   }
 
   for envelope in @network.arrivals(@now) {

@@ -139,6 +139,22 @@ test "being off doesn't shorten an outage that began before or during that round
   expect restarts.map(event => event.at) == [350]
 }
 
+test "a node was down if it was off or in an outage for any tick of the round" {
+  var marsh = diamond()
+  crashes = [
+    Crash { node: base_id, at: 0, downtime: 1 },
+    Crash { node: 1, at: 99, downtime: 1 },
+    Crash { node: 2, at: 99, downtime: 2 },
+  ]
+
+  expect marsh.run_round(digits_but(3, :blank), crashes, 100).was_down.list() == [base_id, 1, 2]
+
+  // Sensor 1 restarts on the first tick, so a crash that's drawn for then is skipped.
+  skipped = [Crash { node: 1, at: 0, downtime: 50 }]
+  expect marsh.run_round(digits_but(4, :off), skipped, 100).was_down.list() == [2, 4]
+  expect marsh.run_round(digits, [], 100).was_down.is_empty()
+}
+
 test "a base station that's down at the deadline reports what it saved" {
   (at, total) = each((0, 0), (20, 0), (60, 1111))
   var marsh = diamond()
