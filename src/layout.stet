@@ -15,7 +15,7 @@ const reach = (radio_range + max_offset) / cell_width
 // Distances are only compared, so they're kept squared, which makes them exact.
 pub data Site { distance: Int, neighbors: List<NodeId> }
 
-data Point { x: Int, y: Int }
+pub data Point { x: Int, y: Int }
 
 fn Point.squared_distance(self, other: Point) -> Int {
   claim result == squared_gap(self, other)
