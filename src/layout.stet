@@ -2,9 +2,9 @@
 import random { Rng }
 import ./rainfall { NodeId, base_id }
 
-// The marsh is a square of cells, with the base station at one corner and a sensor somewhere in
-// each other cell. These are in meters. The range covers any two cells that touch, so every sensor
-// has a neighbor that's closer to the base station.
+// A made-up marsh is a square of cells, with the base station at one corner and a sensor somewhere
+// in each other cell. These are in meters. The range covers any two cells that touch, so every
+// sensor has a neighbor that's closer to the base station.
 const cell_width = 100
 const max_offset = 40
 const radio_range = 200
@@ -48,7 +48,46 @@ pub spec fn has_closer_neighbor(id: Int, sites: [Site]) -> Bool {
   any other in 0..sites.size { is_closer_neighbor(other, id, sites) }
 }
 
-// Returns each node's site, starting with the base station's.
+// Returns a site for each point. The first is the base station's, and radios reach `range` meters.
+pub fn from_points(points: [Point], range: Int) -> List<Site> {
+  require points.size > 0
+  claim result.size == points.size and is_sound(result)
+
+  // The base station is closer than any sensor, and sensors compare by their true distances.
+  claim every id in 1..result.size {
+    result[base_id].distance < result[id].distance and every other in 1..result.size {
+      (result[other].distance < result[id].distance)
+        == (squared_gap(points[other], points[base_id]) < squared_gap(points[id], points[base_id]))
+    }
+  }
+
+  // A node's neighbors are exactly the nodes in range.
+  claim every id, site in result {
+    every other: NodeId {
+      site.neighbors.has(other) == can_hear(id, other, points, range)
+    }
+  }
+
+  // The 1 keeps a sensor on the base station's own spot from tying with it.
+  List.filled_by(points.size, id => Site {
+    distance: if id == base_id { 0 } else { points[id].squared_distance(points[base_id]) + 1 },
+    neighbors: all_in_range(id, points, range),
+  })
+}
+
+fn all_in_range(id: Int, points: [Point], range: Int) -> List<NodeId> {
+  require 0 <= id < points.size
+  claim every other: NodeId { result.has(other) == can_hear(id, other, points, range) }
+
+  var neighbors = List<NodeId>()
+  for other, point in points {
+    if other != id and point.squared_distance(points[id]) <= range * range { neighbors.push(other) }
+  }
+
+  neighbors
+}
+
+// Makes up a marsh, and returns each node's site, starting with the base station's.
 pub fn scatter(sensors: Size, edit rng: Rng) -> List<Site> {
   claim result.size == sensors + 1 and is_sound(result)
   claim every id in 1..result.size { has_closer_neighbor(id, result) }
@@ -71,7 +110,9 @@ fn survey(points: [Point], width: Int) -> List<Site> {
   // Each site's distance is its true one, and its neighbors are exactly the nodes in radio range.
   claim every id, site in result { site.distance == squared_gap(points[id], points[base_id]) }
   claim every id, site in result {
-    every other: NodeId { site.neighbors.has(other) == can_hear(id, other, points) }
+    every other: NodeId {
+      site.neighbors.has(other) == can_hear(id, other, points, radio_range)
+    }
   }
 
   List.filled_by(points.size, id => Site {
@@ -84,11 +125,11 @@ spec fn squared_gap(a: Point, b: Point) -> Int {
   (a.x - b.x) * (a.x - b.x) + (a.y - b.y) * (a.y - b.y)
 }
 
-spec fn can_hear(id: Int, other: Int, points: [Point]) -> Bool {
+spec fn can_hear(id: Int, other: Int, points: [Point], range: Int) -> Bool {
   0 <= id < points.size
     and 0 <= other < points.size
     and other != id
-    and squared_gap(points[id], points[other]) <= radio_range * radio_range
+    and squared_gap(points[id], points[other]) <= range * range
 }
 
 spec fn Point.is_in_cell(self, id: Int, width: Int) -> Bool {
@@ -111,13 +152,17 @@ fn place(id: Int, width: Int, edit rng: Rng) -> Point {
 fn in_range(id: Int, points: [Point], width: Int) -> List<NodeId> {
   proved require width > 0 and 0 <= id < points.size
   proved require every at, point in points { point.is_in_cell(at, width) }
-  claim every other: NodeId { result.has(other) == can_hear(id, other, points) }
+  claim every other: NodeId {
+    result.has(other) == can_hear(id, other, points, radio_range)
+  }
 
   // Searching the nearby cells misses nobody.
   prove every other in 0..points.size {
-    if can_hear(id, other, points) { is_within_reach(id, other, width) }
+    if can_hear(id, other, points, radio_range) { is_within_reach(id, other, width) }
   } by {
-    if can_hear(id, other, points) { heard_only_within_reach(id, other, points, width) }
+    if can_hear(id, other, points, radio_range) {
+      heard_only_within_reach(id, other, points, width)
+    }
   }
 
   var neighbors = List<NodeId>()
@@ -126,7 +171,7 @@ fn in_range(id: Int, points: [Point], width: Int) -> List<NodeId> {
       // It has found everyone in range in the cells before this one.
       invariant every node: NodeId {
         neighbors.has(node)
-          == (can_hear(id, node, points)
+          == (can_hear(id, node, points, radio_range)
             and (node / width < row or (node / width == row and node % width < column)))
       }
 
@@ -148,7 +193,7 @@ spec fn is_within_reach(id: Int, other: Int, width: Int) -> Bool {
 }
 
 proof fn heard_only_within_reach(id: Int, other: Int, points: [Point], width: Int) {
-  require can_hear(id, other, points)
+  require can_hear(id, other, points, radio_range)
   require points[id].is_in_cell(id, width) and points[other].is_in_cell(other, width)
   claim is_within_reach(id, other, width)
 
@@ -164,7 +209,7 @@ spec fn inward(id: Int, width: Int) -> Int {
 proof fn inward_is_closer(id: Int, points: [Point], width: Int) {
   require 1 <= id < points.size and width > 0 and points[base_id] == Point { x: 0, y: 0 }
   require every at, point in points { point.is_in_cell(at, width) }
-  claim can_hear(id, inward(id, width), points)
+  claim can_hear(id, inward(id, width), points, radio_range)
   claim squared_gap(points[inward(id, width)], points[base_id])
     < squared_gap(points[id], points[base_id])
 

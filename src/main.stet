@@ -1,22 +1,32 @@
 import cli
 import io
 import random
+import system
 import ./base { Report }
-import ./layout
+import ./chains
+import ./layout { Site }
+import ./map_file
 import ./network { Faults, Percent, Ticks }
 import ./output
 import ./rainfall { Gauge }
 import ./reasons { Absence }
 import ./scenario
+import ./sheet { Flaw }
 import ./simulation { Marsh, Outcome }
 
 // Memory runs out long before this bound, which only keeps the sensors' numbers from overflowing.
 type Sensors = Int where 1 <= it <= 1_000_000_000
 type Rounds = Int where it >= 1
+type Meters = Int where 1 <= it <= 100_000
+
+const default_sensors = 24
+const default_range = 200
 
 // Totals made-up rain readings up a tree of marsh sensors, over a simulated unreliable network.
 data Options {
-  sensors: Sensors = 24,  // how many sensors are on the roster
+  map: cli.File?,         // a CSV of name,x,y in meters, with a row named base
+  range: Meters?,         // how far the map's radios reach (200 by default)
+  sensors: Sensors?,      // how many sensors to make up, without a map (24 by default)
   rounds: Rounds = 5,     // how many rounds to measure
   seed: Int = 1,          // the same seed and options give the same run
   loss: Percent = 20,     // the share of messages that are lost
@@ -29,8 +39,11 @@ data Options {
   trace: Bool,            // also print the readings, and what the nodes do
   why: Bool,              // say why each missing sensor is missing
 }
+  where map is not none or range is none, "--range needs --map",
+    map is none or sensors is none, "--map can't be used with --sensors"
 
 Options is cli.Cli {
+  range as "--range METERS",
   loss as "--loss PERCENT",
   repeat as "--repeat PERCENT",
   delay as "--delay TICKS",
@@ -40,51 +53,96 @@ Options is cli.Cli {
   deadline as "--deadline TICKS"
 }
 
-// The default is long enough for several roll calls to cross the marsh and be answered.
-fn Options.round_length(self) -> Ticks {
-  claim if @deadline is some(given) { result == given }
+// The sensors' names, starting with sensor 1's, and each node's site.
+type Ground { roster: List<Text>, sites: List<Site> }
+  claim layout.is_sound(@sites) and @sites.size == @roster.size + 1
 
-  @deadline else (100 + 20 * layout.width_for(@sensors))
+type Refusal { message: Text }
+
+fn Refusal.of(file: cli.File, flaw: Flaw) -> Refusal {
+  place = if flaw.line is some(line) { "{file.text()}:{line}" } else { "{file.text()}" }
+  Refusal { message: "{place}: {flaw.problem}" }
 }
 
-fn print_trace(gauges: [Gauge], outcome: Outcome) {
-  for at, gauge in gauges { Console.print(output.reading_line(at + 1, gauge)) }
-  for event in outcome.events { Console.print(output.event_line(event)) }
+// The default is long enough for several roll calls to cross the marsh and be answered.
+fn Options.round_length(self, ground: Ground) -> Ticks {
+  claim if @deadline is some(given) { result == given }
+
+  if @deadline is some(given) { return given }
+  hops = if @map is none {
+    layout.width_for(ground.roster.size)
+  } else {
+    chains.depth(ground.sites)
+  }
+
+  100 + 20 * hops
+}
+
+// Makes the marsh from the map, or else makes one up.
+fn lay_out(options: Options) -> Ground {
+  claim if succeeds and options.map is none {
+    result.roster.size == (options.sensors else default_sensors)
+  }
+
+  claim if succeeds and options.map is not none {
+    last map_file.parse returned map
+      and result.roster == map.roster
+      and result.sites == layout.from_points(map.points, options.range else default_range)
+  }
+
+  if options.map is some(file) {
+    map = map_file.parse(io.read(file.path())) catch Flaw(flaw) { fail Refusal.of(file, flaw) }
+    sites = layout.from_points(map.points, options.range else default_range)
+    return Ground { roster: map.roster, sites }
+  }
+
+  sensors = options.sensors else default_sensors
+  var rng = random.stream(options.seed, 0)
+  Ground {
+    roster: List.filled_by(sensors, at => "{at + 1}"),
+    sites: layout.scatter(sensors, edit rng),
+  }
+}
+
+fn print_trace(gauges: [Gauge], outcome: Outcome, roster: [Text]) {
+  for at, gauge in gauges { Console.print(output.reading_line(at + 1, gauge, roster)) }
+  for event in outcome.events { Console.print(output.event_line(event, roster)) }
   Console.print(output.traffic_line(outcome.traffic))
 }
 
-fn print_report(report: Report) {
-  claim io.printed() == "{output.report_line(report)}\n".bytes
+fn print_report(report: Report, roster: [Text]) {
+  claim io.printed() == "{output.report_line(report, roster)}\n".bytes
 
-  Console.print(output.report_line(report))
+  Console.print(output.report_line(report, roster))
 }
 
-fn print_reasons(absences: [Absence]) {
-  claim io.printed() == absences.flat_map(absence => "{output.reason_line(absence)}\n".bytes)
+fn print_reasons(absences: [Absence], roster: [Text]) {
+  claim io.printed()
+    == absences.flat_map(absence => "{output.reason_line(absence, roster)}\n".bytes)
 
-  for absence in absences { Console.print(output.reason_line(absence)) }
+  for absence in absences { Console.print(output.reason_line(absence, roster)) }
 }
 
-fn run(options: Options) {
+fn run(options: Options, ground: Ground) {
   // The marsh, its faults and its crashes are made from the options as they were given.
   claim before Marsh.new(sites, given, _) {
-    sites.size == options.sensors + 1
+    sites == ground.sites
       and given.loss == options.loss
       and given.repeat == options.repeat
       and given.late == options.late
       and given.delay == options.delay
-      and given.late_by == options.round_length()
+      and given.late_by == options.round_length(ground)
   }
 
   claim before scenario.make_crashes(count, chance, max_downtime, length, _) {
-    count == options.sensors
+    count == ground.roster.size
       and chance == options.crash
       and max_downtime == options.downtime
-      and length == options.round_length()
+      and length == options.round_length(ground)
   }
 
   claim before Marsh.run_round(_, _, planned, length) {
-    length == options.round_length()
+    length == options.round_length(ground)
       and last scenario.make_crashes returned made
       and made == planned
   }
@@ -93,8 +151,9 @@ fn run(options: Options) {
 
   // Each round's report is printed as it was given, before the next round starts.
   claim print_report.calls.size == options.rounds
-  claim before print_report(report) {
+  claim before print_report(report, names) {
     last Marsh.run_round returned outcome
+      and names == ground.roster
       and identical(report, outcome.report)
       and print_report.calls.size == Marsh.run_round.calls.size - 1
   }
@@ -102,49 +161,62 @@ fn run(options: Options) {
   // With --why, the reasons for that round's missing sensors follow it.
   claim print_reasons.calls.size == if options.why { options.rounds } else { 0 }
   claim before reasons.explain(missing, sites, gauges, was_down) {
-    last Marsh.new(placed, _, _) returned _
-      and placed == sites
+    sites == ground.sites
       and last Marsh.run_round(_, given, _, _) returned outcome
       and given == gauges
       and missing == outcome.report.missing.list()
       and identical(was_down, outcome.was_down)
   }
 
-  claim before print_reasons(absences) {
+  claim before print_reasons(absences, names) {
     last reasons.explain returned explained
+      and names == ground.roster
       and explained == absences
       and print_reasons.calls.size == print_report.calls.size - 1
   }
 
-  Options { sensors, seed, loss, repeat, late, delay, crash, downtime, .. } = options
-  deadline = options.round_length()
+  Options { seed, loss, repeat, late, delay, crash, downtime, .. } = options
+  Ground { roster, sites } = ground
+  deadline = options.round_length(ground)
   faults = Faults { loss, repeat, late, delay, late_by: deadline }
 
-  // Each has its own stream, so that changing the faults leaves the map and the readings alone.
-  var map_rng = random.stream(seed, 0)
+  // Each has its own stream, as a made-up map does, so that changing the faults leaves the map and
+  // the readings alone.
   var rain_rng = random.stream(seed, 1)
   var crash_rng = random.stream(seed, 2)
-  sites = layout.scatter(sensors, edit map_rng)
   var marsh = Marsh(sites, faults, random.stream(seed, 3))
 
   for _ in 0..options.rounds {
-    gauges = scenario.make_readings(sensors, edit rain_rng)
-    crashes = scenario.make_crashes(sensors, crash, downtime, deadline, edit crash_rng)
+    gauges = scenario.make_readings(roster.size, edit rain_rng)
+    crashes = scenario.make_crashes(roster.size, crash, downtime, deadline, edit crash_rng)
     outcome = marsh.run_round(gauges, crashes, deadline)
-    if options.trace { print_trace(gauges, outcome) }
-    print_report(outcome.report)
+    if options.trace { print_trace(gauges, outcome, roster) }
+    print_report(outcome.report, roster)
     if options.why {
-      print_reasons(reasons.explain(outcome.report.missing.list(), sites, gauges, outcome.was_down))
+      absences = reasons.explain(outcome.report.missing.list(), sites, gauges, outcome.was_down)
+      print_reasons(absences, roster)
     }
   }
 }
 
 fn main() -> u8 {
-  claim before run(given) {
-    last cli.read<Options>(_, _, _, _, _) returned parsed and given == parsed
+  claim before run(given, ground) {
+    last cli.read<Options>(_, _, _, _, _) returned parsed
+      and identical(given, parsed)
+      and last lay_out(asked) returned laid_out
+      and identical(asked, parsed)
+      and ground == laid_out
   }
 
   options = cli.read<Options>("marsh") catch e { return cli.report(e) }
-  run(options)
+  run(options, lay_out(options)) catch e {
+    message = match e {
+      io.Error(error) => error.unquoted()
+      Refusal(refusal) => refusal.message
+    }
+
+    return io.report(2, "marsh: {system.unquoted_line(message)}")
+  }
+
   0
 }

@@ -1,4 +1,4 @@
-import server/scenarios { CommandResult, run_command }
+import server/scenarios { CommandResult, run_command, write_file }
 
 fn with_tool(scene: fn()) { scenarios.run(main, autostart: false, scene) }
 
@@ -114,6 +114,8 @@ test "an option that's out of range is refused" with scenarios {
     "--downtime 0",
     "--repeat 101",
     "--late 101",
+    "--range 0",
+    "--range 100001",
     "--deadline 72057594037927936",
   )
 
@@ -152,5 +154,77 @@ test "--why adds one line for each missing sensor, and changes no other" with sc
     expect expected.size > 6 and explained.map(line => "{line.cut(':').0}") == expected
     expect explained.filter(line => line.starts_with("round"))
       == run_command(options).stdout.lines()
+  })
+}
+
+const marsh_map = "name,x,y\nreed,512150,5712000\nsedge,512300,5712000\nbase,512000,5712000\n"
+  + "pool,512450,5712000\nalder,512000,5712180\n"
+
+test "a map's sensors are named in its order, and --range decides who's in reach" with scenarios {
+  with_tool(() => {
+    write_file("map.csv", marsh_map)
+    expect run_command("--map map.csv --range 179 --rounds 1 --loss 100 --crash 0 --why").stdout
+      == "round 1: 0.0 mm from 0 of 4 sensors, missing reed sedge pool alder\n"
+        + "  reed: late\n  sedge: late\n  pool: late\n  alder: out of reach\n"
+  })
+}
+
+test "the range is 200 meters by default" with scenarios {
+  with_tool(() => {
+    write_file("map.csv", "name,x,y\nbase,0,0\nnear,200,0\nfar,-200,1\n")
+    report = run_command("--map map.csv --rounds 1 --crash 0").stdout
+    expect report.ends_with("from 1 of 2 sensors, missing far\n")
+  })
+}
+
+test "the trace names a map's sensors, and never numbers them" with scenarios {
+  with_tool(() => {
+    write_file("map.csv", marsh_map)
+    trace = run_command("--map map.csv --range 320 --rounds 40 --loss 60 --late 20 --trace").stdout
+    for words in [
+      "sensor reed reads", "picks sensor", "gives up on sensor", "sum of [", "refuses",
+    ] {
+      expect trace.contains(words)
+    }
+
+    for id in 0..=4 {
+      expect ["sensor {id}", "[{id}", "{id}]", "missing {id}"].all(text => not trace.contains(text))
+    }
+  })
+}
+
+test "a map's default deadline goes by the longest of the shortest chains" with scenarios {
+  // Sensor c has a chain of three hops, and another of two.
+  (sensors, deadline) = each(("far,900,0", 100), ("a,100,0\nb,200,0\nc,300,0\nfar,900,0", 140))
+  with_tool(() => {
+    write_file("map.csv", "name,x,y\nbase,0,0\n{sensors}\n")
+    expect run_command("--map map.csv --trace")
+      == run_command("--map map.csv --trace --deadline {deadline}")
+  })
+}
+
+fn refused(message: Str) -> CommandResult {
+  CommandResult { exit_code: 2, stderr: "marsh: {message}\n" }
+}
+
+test "a bad map is refused, with the file and any line that's at fault" with scenarios {
+  with_tool(() => {
+    expect run_command("--map map.csv") == refused("map.csv: no such file or folder")
+    write_file("map.csv", "name,x,y\nreed,0,0\n")
+    expect run_command("--map map.csv") == refused("map.csv: there's no row named base")
+    write_file("map.csv", "{marsh_map}reed,0,0\n")
+    expect run_command("--map map.csv") == refused("map.csv:7: reed is already on the map")
+  })
+}
+
+test "options that don't go together are refused" with scenarios {
+  (options, message) = each(
+    ("--range 200", "--range needs --map"),
+    ("--map map.csv --sensors 24", "--map can't be used with --sensors"),
+  )
+
+  with_tool(() => {
+    write_file("map.csv", marsh_map)
+    expect run_command(options) == refused("{message} (see --help)")
   })
 }

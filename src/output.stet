@@ -1,4 +1,4 @@
-// The words that the command prints.
+// The words that the command prints. A `roster` has the sensors' names, starting with sensor 1's.
 import bitset { BitSet }
 import ./base { Report }
 import ./network { Traffic }
@@ -6,25 +6,32 @@ import ./rainfall { Gauge, NodeId, base_id }
 import ./reasons { Absence }
 import ./simulation { Event, Happening }
 
-pub fn report_line(report: Report) -> Text {
+pub fn report_line(report: Report, roster: [Text]) -> Text {
   counted = report.sum.count()
-  roster = counted + report.missing.count()
-  share = "{counted} of {roster} {if roster == 1 { "sensor" } else { "sensors" }}"
-  status = if report.missing.is_empty() { "complete" } else { "missing {ids(report.missing)}" }
+  size = counted + report.missing.count()
+  share = "{counted} of {size} {if size == 1 { "sensor" } else { "sensors" }}"
+  status = if report.missing.is_empty() {
+    "complete"
+  } else {
+    "missing {names(report.missing, roster)}"
+  }
+
   "round {report.sum.round}: {millimeters(report.sum.total)} mm from {share}, {status}"
 }
 
-pub fn reason_line(absence: Absence) -> Text { "  {absence.sensor}: {absence.reason.words}" }
+pub fn reason_line(absence: Absence, roster: [Text]) -> Text {
+  "  {roster[absence.sensor - 1]}: {absence.reason.words}"
+}
 
-pub fn reading_line(sensor: NodeId, gauge: Gauge) -> Text {
+pub fn reading_line(sensor: NodeId, gauge: Gauge, roster: [Text]) -> Text {
   match gauge {
-    :reads(reading) => "  {name(sensor)} reads {millimeters(reading)} mm"
-    :blank | :off => "  {name(sensor)} has no reading"
+    :reads(reading) => "  {name(sensor, roster)} reads {millimeters(reading)} mm"
+    :blank | :off => "  {name(sensor, roster)} has no reading"
   }
 }
 
-pub fn event_line(event: Event) -> Text {
-  "  tick {event.at}: {name(event.node)} {describe(event.happening)}"
+pub fn event_line(event: Event, roster: [Text]) -> Text {
+  "  tick {event.at}: {name(event.node, roster)} {describe(event.happening, roster)}"
 }
 
 pub fn traffic_line(traffic: Traffic) -> Text {
@@ -32,24 +39,27 @@ pub fn traffic_line(traffic: Traffic) -> Text {
   "  messages: {sent} sent, {lost} lost, {repeated} repeated, {late} late"
 }
 
-fn describe(happening: Happening) -> Text {
+fn describe(happening: Happening, roster: [Text]) -> Text {
   match happening {
     :crashed => "crashes"
     :restarted => "restarts"
-    :picked_parent(parent) => "picks {name(parent)} as its parent"
-    :lost_parent(parent) => "gives up on {name(parent)}, which has gone quiet"
+    :picked_parent(parent) => "picks {name(parent, roster)} as its parent"
+    :lost_parent(parent) => "gives up on {name(parent, roster)}, which has gone quiet"
     :found_overlap(sender, contributors) =>
-      "won't add {name(sender)}'s sum of [{ids(contributors)}] to one that it overlaps"
-    :refused_round(sender, round) => "refuses {name(sender)}'s sum from round {round}"
+      "won't add {name(sender, roster)}'s sum of [{names(contributors, roster)}]"
+        + " to one that it overlaps"
+    :refused_round(sender, round) => "refuses {name(sender, roster)}'s sum from round {round}"
     :called_roll(counted) => "calls the roll with {counted} counted"
   }
 }
 
-fn name(node: NodeId) -> Text {
-  if node == base_id { "the base" } else { "sensor {node}" }
+fn name(node: NodeId, roster: [Text]) -> Text {
+  if node == base_id { "the base" } else { "sensor {roster[node - 1]}" }
 }
 
-fn ids(sensors: BitSet) -> Text { sensors.list().map(id => "{id}").join(" ") }
+fn names(sensors: BitSet, roster: [Text]) -> Text {
+  sensors.list().map(id => roster[id - 1]).join(" ")
+}
 
 fn millimeters(tenths: Int) -> Text {
   require tenths >= 0

@@ -1,7 +1,12 @@
 import ./samples { sum_of }
 
+fn numbers(sensors: Size) -> List<Text> { List.filled_by(sensors, at => "{at + 1}") }
+
 fn line_for(counted: [NodeId], missing: [NodeId]) -> Text {
-  report_line(Report { sum: sum_of(counted), missing: BitSet.of(missing) })
+  report_line(
+    Report { sum: sum_of(counted), missing: BitSet.of(missing) },
+    numbers(counted.size + missing.size),
+  )
 }
 
 test line_for {
@@ -21,7 +26,7 @@ test "every missing sensor is named, however many there are" {
 }
 
 fn line_at_nine(node: NodeId, happening: Happening) -> Text {
-  event_line(Event { at: 9, node, happening })
+  event_line(Event { at: 9, node, happening }, numbers(5))
 }
 
 test line_at_nine {
@@ -39,7 +44,9 @@ expect line_at_nine(3, :found_overlap(4, BitSet.of([5, 4])))
 expect traffic_line(Traffic { sent: 4, lost: 3, repeated: 2, late: 1 })
   == "  messages: 4 sent, 3 lost, 2 repeated, 1 late"
 
-test reading_line {
+fn line_of_gauge(sensor: NodeId, gauge: Gauge) -> Text { reading_line(sensor, gauge, numbers(5)) }
+
+test line_of_gauge {
   3, :reads(0)   => "  sensor 3 reads 0.0 mm"
   3, :reads(125) => "  sensor 3 reads 12.5 mm"
   3, :blank      => "  sensor 3 has no reading"
