@@ -9,6 +9,7 @@ import ./map_file
 import ./network { Faults, Percent, Ticks }
 import ./output
 import ./rainfall { Gauge }
+import ./readings_file { Round }
 import ./reasons { Absence }
 import ./scenario
 import ./sheet { Flaw }
@@ -20,14 +21,16 @@ type Rounds = Int where it >= 1
 type Meters = Int where 1 <= it <= 100_000
 
 const default_sensors = 24
+const default_rounds = 5
 const default_range = 200
 
-// Totals made-up rain readings up a tree of marsh sensors, over a simulated unreliable network.
+// Totals rain readings up a tree of marsh sensors, over a simulated unreliable network.
 data Options {
   map: cli.File?,         // a CSV of name,x,y in meters, with a row named base
   range: Meters?,         // how far the map's radios reach (200 by default)
+  readings: cli.File?,    // a CSV with a row for each round, and a column for each sensor
   sensors: Sensors?,      // how many sensors to make up, without a map (24 by default)
-  rounds: Rounds = 5,     // how many rounds to measure
+  rounds: Rounds?,        // how many rounds to make up, without readings (5 by default)
   seed: Int = 1,          // the same seed and options give the same run
   loss: Percent = 20,     // the share of messages that are lost
   repeat: Percent = 10,   // the share of the rest that arrive twice
@@ -40,7 +43,9 @@ data Options {
   why: Bool,              // say why each missing sensor is missing
 }
   where map is not none or range is none, "--range needs --map",
-    map is none or sensors is none, "--map can't be used with --sensors"
+    map is none or sensors is none, "--map can't be used with --sensors",
+    map is not none or readings is none, "--readings needs --map",
+    readings is none or rounds is none, "--readings can't be used with --rounds"
 
 Options is cli.Cli {
   range as "--range METERS",
@@ -104,16 +109,31 @@ fn lay_out(options: Options) -> Ground {
   }
 }
 
+// Returns none if the readings are to be made up.
+fn read_record(options: Options, roster: [Text]) -> List<Round>? {
+  claim if succeeds { (result is none) == (options.readings is none) }
+  claim if succeeds and result is some(rounds) {
+    last readings_file.parse(_, names) returned parsed and names == roster and parsed == rounds
+  }
+
+  file = try options.readings
+  readings_file.parse(io.read(file.path()), roster) catch Flaw(flaw) { fail Refusal.of(file, flaw) }
+}
+
+fn Options.round_count(self, record: [Round]?) -> Int {
+  if record is some(rounds) { rounds.size } else { @rounds else default_rounds }
+}
+
 fn print_trace(gauges: [Gauge], outcome: Outcome, roster: [Text]) {
   for at, gauge in gauges { Console.print(output.reading_line(at + 1, gauge, roster)) }
   for event in outcome.events { Console.print(output.event_line(event, roster)) }
   Console.print(output.traffic_line(outcome.traffic))
 }
 
-fn print_report(report: Report, roster: [Text]) {
-  claim io.printed() == "{output.report_line(report, roster)}\n".bytes
+fn print_report(label: Str, report: Report, roster: [Text]) {
+  claim io.printed() == "{output.report_line(label, report, roster)}\n".bytes
 
-  Console.print(output.report_line(report, roster))
+  Console.print(output.report_line(label, report, roster))
 }
 
 fn print_reasons(absences: [Absence], roster: [Text]) {
@@ -123,7 +143,7 @@ fn print_reasons(absences: [Absence], roster: [Text]) {
   for absence in absences { Console.print(output.reason_line(absence, roster)) }
 }
 
-fn run(options: Options, ground: Ground) {
+fn run(options: Options, ground: Ground, record: [Round]?) {
   // The marsh, its faults and its crashes are made from the options as they were given.
   claim before Marsh.new(sites, given, _) {
     sites == ground.sites
@@ -147,11 +167,21 @@ fn run(options: Options, ground: Ground) {
       and made == planned
   }
 
-  claim Marsh.run_round.calls.size == options.rounds
+  claim Marsh.run_round.calls.size == options.round_count(record)
+
+  // Each row of a record is one round, in order, and gives that round's report its label.
+  claim before Marsh.run_round(_, gauges, _, _) {
+    if record is some(rounds) { gauges == rounds[Marsh.run_round.calls.size].gauges }
+  }
+
+  claim before print_report(label, _, _) {
+    at = print_report.calls.size
+    if record is some(rounds) { label == rounds[at].label } else { label == "{at + 1}" }
+  }
 
   // Each round's report is printed as it was given, before the next round starts.
-  claim print_report.calls.size == options.rounds
-  claim before print_report(report, names) {
+  claim print_report.calls.size == options.round_count(record)
+  claim before print_report(_, report, names) {
     last Marsh.run_round returned outcome
       and names == ground.roster
       and identical(report, outcome.report)
@@ -159,7 +189,7 @@ fn run(options: Options, ground: Ground) {
   }
 
   // With --why, the reasons for that round's missing sensors follow it.
-  claim print_reasons.calls.size == if options.why { options.rounds } else { 0 }
+  claim print_reasons.calls.size == if options.why { options.round_count(record) } else { 0 }
   claim before reasons.explain(missing, sites, gauges, was_down) {
     sites == ground.sites
       and last Marsh.run_round(_, given, _, _) returned outcome
@@ -186,12 +216,17 @@ fn run(options: Options, ground: Ground) {
   var crash_rng = random.stream(seed, 2)
   var marsh = Marsh(sites, faults, random.stream(seed, 3))
 
-  for _ in 0..options.rounds {
-    gauges = scenario.make_readings(roster.size, edit rain_rng)
+  for at in 0..options.round_count(record) {
+    Round { label, gauges } = if record is some(rounds) {
+      rounds[at]
+    } else {
+      Round { label: "{at + 1}", gauges: scenario.make_readings(roster.size, edit rain_rng) }
+    }
+
     crashes = scenario.make_crashes(roster.size, crash, downtime, deadline, edit crash_rng)
     outcome = marsh.run_round(gauges, crashes, deadline)
     if options.trace { print_trace(gauges, outcome, roster) }
-    print_report(outcome.report, roster)
+    print_report(label, outcome.report, roster)
     if options.why {
       absences = reasons.explain(outcome.report.missing.list(), sites, gauges, outcome.was_down)
       print_reasons(absences, roster)
@@ -199,17 +234,31 @@ fn run(options: Options, ground: Ground) {
   }
 }
 
-fn main() -> u8 {
-  claim before run(given, ground) {
-    last cli.read<Options>(_, _, _, _, _) returned parsed
-      and identical(given, parsed)
-      and last lay_out(asked) returned laid_out
-      and identical(asked, parsed)
+// Both files are read in full first, so that a refusal comes before any round.
+fn read_and_run(options: Options) {
+  claim if fails { run never called }
+  claim before run(given, ground, record) {
+    identical(given, options)
+      and last lay_out(for_map) returned laid_out
+      and identical(for_map, options)
       and ground == laid_out
+      and last read_record(for_record, roster) returned recorded
+      and identical(for_record, options)
+      and roster == ground.roster
+      and record == recorded
+  }
+
+  ground = lay_out(options)
+  run(options, ground, read_record(options, ground.roster))
+}
+
+fn main() -> u8 {
+  claim before read_and_run(given) {
+    last cli.read<Options>(_, _, _, _, _) returned parsed and identical(given, parsed)
   }
 
   options = cli.read<Options>("marsh") catch e { return cli.report(e) }
-  run(options, lay_out(options)) catch e {
+  read_and_run(options) catch e {
     message = match e {
       io.Error(error) => error.unquoted()
       Refusal(refusal) => refusal.message

@@ -221,10 +221,154 @@ test "options that don't go together are refused" with scenarios {
   (options, message) = each(
     ("--range 200", "--range needs --map"),
     ("--map map.csv --sensors 24", "--map can't be used with --sensors"),
+    ("--readings rain.csv", "--readings needs --map"),
+    ("--map map.csv --readings rain.csv --rounds 5", "--readings can't be used with --rounds"),
   )
 
   with_tool(() => {
     write_file("map.csv", marsh_map)
     expect run_command(options) == refused("{message} (see --help)")
+  })
+}
+
+const no_faults = "--loss 0 --late 0 --crash 0"
+
+fn run_on(map: Str, rain: Str, options: Str = "") -> CommandResult {
+  write_file("map.csv", map)
+  write_file("rain.csv", rain)
+  run_command("--map map.csv --readings rain.csv {options}")
+}
+
+fn printed(lines: [Text]) -> CommandResult { CommandResult { stdout: "{lines.join("\n")}\n" } }
+
+test "each row is a round, and an empty or down gauge is missing" with scenarios {
+  rain = "date,alder,pool,reed,sedge\n"
+    + "2027-01-01,4,1.5,0,2.2\n"
+    + "2027-01-02,0.4,3.0,,10\n"
+    + "2027-01-03,7.1,6.6,down,\n"
+    + "2027-01-04,1,2,3,4\n"
+
+  with_tool(() => {
+    expect run_on(marsh_map, rain, "{no_faults} --why") == printed([
+      "round 2027-01-01: 7.7 mm from 4 of 4 sensors, complete",
+      "round 2027-01-02: 13.4 mm from 3 of 4 sensors, missing reed",
+      "  reed: no reading",
+      "round 2027-01-03: 7.1 mm from 1 of 4 sensors, missing reed sedge pool",
+      "  reed: down",
+      "  sedge: no reading",
+      "  pool: cut off",
+      "round 2027-01-04: 10.0 mm from 4 of 4 sensors, complete",
+    ])
+  })
+}
+
+test "a sensor on the base's spot is counted, and one with no closer neighbor isn't"
+    with scenarios {
+  map = "name,x,y\n"
+    + "base,0,0\n"
+    + "roof,0,0\n"
+    + "edge,100,0\n"
+    + "east,120,50\n"
+    + "tie,50,120\n"
+    + "over,-101,0\n"
+  rain = "day,roof,edge,east,tie,over\n" + "Mon,0.1,1,10,100,1000\n" + "Tue,0.1,down,10,down,\n"
+
+  with_tool(() => {
+    expect run_on(map, rain, "{no_faults} --range 100 --why") == printed([
+      "round Mon: 11.1 mm from 3 of 5 sensors, missing tie over",
+      "  tie: out of reach",
+      "  over: out of reach",
+      "round Tue: 0.1 mm from 1 of 5 sensors, missing edge east tie over",
+      "  edge: down",
+      "  east: cut off",
+      "  tie: out of reach",
+      "  over: no reading",
+    ])
+  })
+}
+
+test "labels may repeat, and a sensor is only cut off when all its chains are" with scenarios {
+  map = "\u{feff}\"name\",\"x\",\"y\"\r\n"
+    + "\"base\",0,0\r\n"
+    + "\"tip\",-300,0\r\n"
+    + "\"north\",-150,100\r\n"
+    + "\"south\",-150,-100\r\n"
+  rain = "\u{feff}\"\",\"north\",\"south\",\"tip\"\r\n"
+    + "\"May 3, am\",down,2,99999.9\r\n"
+    + "\"May 3, am\",1,down,0.5\r\n"
+    + "\"May 3, pm\",down,down,5\r\n"
+    + "\"May 4\",,,0\r\n"
+
+  with_tool(() => {
+    expect run_on(map, rain, "{no_faults} --repeat 100 --why") == printed([
+      "round May 3, am: 100001.9 mm from 2 of 3 sensors, missing north",
+      "  north: down",
+      "round May 3, am: 1.5 mm from 2 of 3 sensors, missing south",
+      "  south: down",
+      "round May 3, pm: 0.0 mm from 0 of 3 sensors, missing tip north south",
+      "  tip: cut off",
+      "  north: down",
+      "  south: down",
+      "round May 4: 0.0 mm from 1 of 3 sensors, missing north south",
+      "  north: no reading",
+      "  south: no reading",
+    ])
+  })
+}
+
+test "a sensor that has a working chain but doesn't get through is late" with scenarios {
+  rain = "date,reed,sedge,pool,alder\n" + "noon,1,down,3,\n"
+
+  with_tool(() => {
+    expect run_on(marsh_map, rain, "--loss 100 --crash 0 --why") == printed([
+      "round noon: 0.0 mm from 0 of 4 sensors, missing reed sedge pool alder",
+      "  reed: late",
+      "  sedge: down",
+      "  pool: cut off",
+      "  alder: no reading",
+    ])
+  })
+}
+
+test "a long line of sensors is counted by the default deadline" with scenarios {
+  var map = "name,x,y\nbase,0,0\n", header = "date"
+  for id in 1..=80 {
+    map.add("t{id},{150 * id},0\n")
+    header.add(",t{id}")
+  }
+
+  with_tool(() => {
+    expect run_on(map, "{header}\nstorm{",1.5".repeat(80)}\n", "{no_faults} --delay 1")
+      == printed(["round storm: 120.0 mm from 80 of 80 sensors, complete"])
+  })
+}
+
+test "bad readings are refused before any round is printed" with scenarios {
+  with_tool(() => {
+    expect run_on(marsh_map, "date,reed,sedge,pool,alder\nMon,1,2,3,4\nTue,1,2.25,3,4\n")
+      == refused(
+        "rain.csv:3: a reading has to be empty, down, or 0 to 99999.9 mm with at most one decimal,"
+          + " but this is \"2.25\""
+      )
+
+    expect run_on(marsh_map, "date,reed,sedge,alder\nMon,1,2,4\n")
+      == refused("rain.csv:1: there's no column for pool")
+
+    expect run_command("--map map.csv --readings dry.csv")
+      == refused("dry.csv: no such file or folder")
+  })
+}
+
+test "down cells change no drawn crash or restart" with scenarios {
+  options = "--crash 60 --trace --seed {each(1..4)}"
+  with_tool(() => {
+    header = "date,reed,sedge,pool,alder\n"
+    up = run_on(marsh_map, header + "a,1,2,3,4\n".repeat(10), options).stdout
+    down = run_on(marsh_map, header + "a,down,2,,4\nb,1,down,3,4\n".repeat(5), options).stdout
+    expect down.count("  sensor reed has no reading\n") == 5
+    expect down.count("  sensor pool has no reading\n") == 5
+    for words in ["crashes", "restarts"] {
+      expect ticks_of(words, up).size > 5 and ticks_of(words, down) == ticks_of(words, up)
+    }
   })
 }

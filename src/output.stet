@@ -6,7 +6,7 @@ import ./rainfall { Gauge, NodeId, base_id }
 import ./reasons { Absence }
 import ./simulation { Event, Happening }
 
-pub fn report_line(report: Report, roster: [Text]) -> Text {
+pub fn report_line(label: Str, report: Report, roster: [Text]) -> Text {
   counted = report.sum.count()
   size = counted + report.missing.count()
   share = "{counted} of {size} {if size == 1 { "sensor" } else { "sensors" }}"
@@ -16,7 +16,7 @@ pub fn report_line(report: Report, roster: [Text]) -> Text {
     "missing {names(report.missing, roster)}"
   }
 
-  "round {report.sum.round}: {millimeters(report.sum.total)} mm from {share}, {status}"
+  "round {label}: {millimeters(report.sum.total)} mm from {share}, {status}"
 }
 
 pub fn reason_line(absence: Absence, roster: [Text]) -> Text {

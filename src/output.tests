@@ -4,6 +4,7 @@ fn numbers(sensors: Size) -> List<Text> { List.filled_by(sensors, at => "{at + 1
 
 fn line_for(counted: [NodeId], missing: [NodeId]) -> Text {
   report_line(
+    "1",
     Report { sum: sum_of(counted), missing: BitSet.of(missing) },
     numbers(counted.size + missing.size),
   )

@@ -1,0 +1,84 @@
+// Reads the file that --readings names.
+import ./rainfall { Gauge, Reading }
+import ./sheet { Flaw, Sheet }
+
+// In tenths of a millimeter.
+const max_reading = 999_999
+
+// The gauges are in the roster's order.
+pub data Round { label: Text, gauges: List<Gauge> }
+
+pub fn parse(contents: [u8], roster: [Text]) -> List<Round> {
+  var rows = Sheet(contents)
+  columns = find_columns(rows, roster)
+
+  var rounds = List<Round>()
+  while rows.next() { rounds.push(parse_round(rows, columns)) }
+  if rounds.is_empty() { fail Flaw { problem: "there's no round" } }
+  rounds
+}
+
+// Returns each sensor's column. The first column is the labels', whatever the header calls it.
+fn find_columns(header: Sheet, roster: [Text]) -> List<Int> {
+  claim if succeeds {
+    result.size == roster.size
+      and every at, column in result { column > 0 and header.cells().get(column) == roster[at] }
+  }
+
+  var by_name = Map<Text, Int>()
+  for column in 1..header.cells().size { _ = by_name.get_or_insert(header.cells()[column], column) }
+
+  // This comes first, so that a misspelled name is refused with the right spelling.
+  columns = roster.map(name => {
+    by_name.get(name) else {
+      absent = roster.filter(each => not by_name.has(each))
+      fail header.flaw("there's no column for {absent.join(", ")}")
+    }
+  })
+
+  sensors = Set.of(roster)
+  for column in 1..header.cells().size {
+    name = header.cells()[column]
+    if not sensors.has(name) { fail header.flaw("\"{name}\" isn't a sensor on the map") }
+    if by_name.get(name) != column { fail header.flaw("{name} has more than one column") }
+  }
+
+  columns
+}
+
+fn parse_round(row: Sheet, columns: [Int]) -> Round {
+  // Each sensor's gauge is what its own column says.
+  claim if succeeds {
+    result.gauges.size == columns.size and every at, gauge in result.gauges {
+      row.cells().get(columns[at]) is some(cell) and parse_gauge(cell) == gauge
+    }
+  }
+
+  label = row.cells()[0]
+  if label.is_empty() { fail row.flaw("the label is empty") }
+  if label.has('\n') or label.has('\r') { fail row.flaw("the label holds a line break") }
+
+  gauges = columns.map(column => {
+    cell = row.cells()[column]
+    parse_gauge(cell) else fail row.flaw(
+      "a reading has to be empty, down, or 0 to 99999.9 mm with at most one decimal,"
+        + " but this is \"{cell}\""
+    )
+  })
+
+  Round { label, gauges }
+}
+
+fn parse_gauge(cell: Str) -> Gauge? {
+  claim (result is some(:blank)) == (cell == "")
+  claim (result is some(:off)) == (cell == "down")
+
+  if cell == "" { return :blank }
+  if cell == "down" { return :off }
+
+  (whole, fraction) = cell.cut('.')
+  decimal = fraction else "0"
+  if whole.is_empty() or decimal.size != 1 { return none }
+  tenths = try "{whole}{decimal}".parse_digits(10)
+  if tenths <= max_reading { :reads(Reading(tenths)) } else { none }
+}

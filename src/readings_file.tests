@@ -1,0 +1,51 @@
+test parse_gauge {
+  ""        => :blank
+  "down"    => :off
+  "0"       => :reads(0)
+  "0.0"     => :reads(0)
+  "007.5"   => :reads(75)
+  "99999"   => :reads(999_990)
+  "99999.9" => :reads(999_999)
+}
+
+test "anything else isn't a reading" {
+  too_large = ["100000", "100000.0", "429496729.6", "99999999999999999999"]
+  misshapen = ["2.25", "2.50", ".5", "5.", ".", "1.2.3", "-1", "-0", "+1", "1.-", "1e3", "1,5"]
+  words = [" ", " 1", "1 ", "Down", "down ", "NA", "1_0"]
+  expect parse_gauge(each(too_large[..] + misshapen[..] + words[..])) is none
+}
+
+type Tenths = Reading where it <= 999_999
+
+test "every reading in range is read exactly" (tenths: Tenths) {
+  expect parse_gauge("{tenths / 10}.{tenths % 10}") == :reads(tenths)
+}
+
+const reed_and_pool: List<Text> = ["reed", "pool"]
+
+test "columns come in any order, and the first is the labels' even if it has a sensor's name" {
+  corner = each("", "date", "reed", "\"two\nlines\"")
+  expect parse("{corner},pool,reed\ndown,1.5,\n\ndown,down,2\n", reed_and_pool) == [
+    Round { label: "down", gauges: [:blank, :reads(15)] },
+    Round { label: "down", gauges: [:reads(20), :off] },
+  ]
+}
+
+fn refusal(contents: Str) -> (Size?, Text) {
+  _ = parse(contents, reed_and_pool) catch e { return (e.line, e.problem) }
+  panic("it was accepted")
+}
+
+test refusal {
+  "date,reed,pool\n"                 => (none, "there's no round")
+  "date\nMon"                        => (1, "there's no column for reed, pool")
+  "reed,pool\n1,2"                   => (1, "there's no column for reed")
+  "date,reed,pond\nMon,1,2"          => (1, "there's no column for pool")
+  "date,reed,pool,base\nMon,1,2,3"   => (1, "\"base\" isn't a sensor on the map")
+  "date,reed,pool,reed\nMon,1,2,3"   => (1, "reed has more than one column")
+  "date,reed,pool\nMon,1,2\nTue,1"   => (3, "the row has 2 cells, but the header has 3")
+  "date,reed,pool\n,1,2"             => (2, "the label is empty")
+  "\"a\nb\",reed,pool\r\n\r\n,,\r\n" => (4, "the label is empty")
+  "date,reed,pool\n\"Mon\nday\",1,2" => (2, "the label holds a line break")
+  "date,reed,pool\n\"Mon\rday\",1,2" => (2, "the label holds a line break")
+}
