@@ -72,6 +72,9 @@ fn Refusal.of(file: cli.File, flaw: Flaw) -> Refusal {
 // The default is long enough for several roll calls to cross the marsh and be answered.
 fn Options.round_length(self, ground: Ground) -> Ticks {
   claim if @deadline is some(given) { result == given }
+  claim if @deadline is none and @map is not none {
+    result == 100 + 20 * chains.depth(ground.sites)
+  }
 
   if @deadline is some(given) { return given }
   hops = if @map is none {
@@ -217,6 +220,9 @@ fn run(options: Options, ground: Ground, record: [Round]?) {
   var marsh = Marsh(sites, faults, random.stream(seed, 3))
 
   for at in 0..options.round_count(record) {
+    invariant Marsh.run_round.calls.size == at and print_report.calls.size == at
+    invariant print_reasons.calls.size == if options.why { at } else { 0 }
+
     Round { label, gauges } = if record is some(rounds) {
       rounds[at]
     } else {

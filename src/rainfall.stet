@@ -40,6 +40,13 @@ spec fn Rainfall.share(self, sensors: BitSet, at: Int) -> Int {
 pub proof fn total_of_one(rain: Rainfall, sensors: BitSet, sensor: NodeId) {
   require every id: Int { sensors.has(id) == (id == sensor) }
   claim if rain.reading_of(sensor) is some(reading) { rain.total_of(sensors) == reading }
+
+  if rain.reading_of(sensor) is none { return }
+
+  // Everyone else's share is 0.
+  spec places = range_list(0, rain.gauges.size)
+  sum_without(places, sensor - 1, at => rain.share(sensors, at))
+  prove every at in places.without(sensor - 1) { rain.share(sensors, at) == 0 }
 }
 
 pub proof fn total_of_union(rain: Rainfall, left: BitSet, right: BitSet, both: BitSet) {

@@ -109,6 +109,24 @@ spec fn is_down(node: Int, restart_at: [Tick?], rain: Rainfall) -> Bool {
     or rain.gauges.get(node - 1) is some(:off)
 }
 
+// It's off in the round that begins at `start`, or an earlier outage runs on into that round.
+spec fn starts_down(node: Int, restart_at: Tick?, start: Tick, gauges: [Gauge]) -> Bool {
+  gauges.get(node - 1) is some(:off) or (restart_at is some(restart) and restart > start)
+}
+
+// It has a crash before this tick of the round. One on the very tick of its restart is skipped.
+spec fn is_struck_before(
+  tick: Int,
+  node: Int,
+  restart_at: Tick?,
+  start: Tick,
+  crashes: [Crash],
+) -> Bool {
+  any crash in crashes {
+    crash.node == node and 0 <= crash.at < tick and restart_at != start + crash.at
+  }
+}
+
 pub fn Marsh.new(sites: [Site], faults: Faults, take rng: Rng) -> Marsh {
   proved require layout.is_sound(sites)
   claim before Network.new(given, _) { given == faults }
@@ -166,15 +184,11 @@ pub fn Marsh.run_round(edit self, gauges: [Gauge], crashes: [Crash], deadline: T
     }
   }
 
-  // A node was down if it was off, if an earlier outage ran into this round, or if it crashed. A
-  // crash on the very tick of a restart is skipped.
+  // A node was down if it started the round that way, or crashed during it.
   claim every node, planned in old @restart_at {
     result.was_down.has(node)
-      == (gauges.get(node - 1) is some(:off)
-        or (planned is some(restart) and restart > old @now)
-        or any crash in crashes {
-          crash.node == node and 0 <= crash.at < deadline and planned != old @now + crash.at
-        })
+      == (starts_down(node, planned, old @now, gauges)
+        or is_struck_before(deadline, node, planned, old @now, crashes))
   }
 
   // The only crashes are those that were given.
@@ -198,10 +212,25 @@ pub fn Marsh.run_round(edit self, gauges: [Gauge], crashes: [Crash], deadline: T
       message.is_backed_by(@base.saved)
     }
 
-    if crashes_at.get(tick) is some(due) {
-      for crash in due { @crash(crash) }
+    invariant @now == old @now + tick
+    invariant every node, planned in old @restart_at {
+      @was_down.has(node)
+        == (tick > 0
+          and (starts_down(node, planned, old @now, gauges)
+            or is_struck_before(tick, node, planned, old @now, crashes)))
     }
 
+    invariant every node, planned in old @restart_at {
+      @was_down.has(node) or @restart_at[node] == if tick == 0 { planned } else { none }
+    }
+
+    due = crashes_at.get(tick) else []
+    prove every crash in due { crashes.has(crash) and crash.at == tick }
+    prove every crash in crashes {
+      if crash.at == tick { due.has(crash) }
+    }
+
+    @crash_all(due)
     @step()
   }
 
@@ -215,6 +244,7 @@ pub fn Marsh.run_round(edit self, gauges: [Gauge], crashes: [Crash], deadline: T
 
 fn Marsh.start_round(edit self, gauges: [Gauge]) {
   claim @rain.round == old @rain.round + 1 and @rain.gauges == gauges
+  claim every node: Int { not @was_down.has(node) }
   claim every id: Int { @base.roster.has(id) == (1 <= id <= gauges.size) }
 
   rain = Rainfall { round: @rain.round + 1, gauges }
@@ -236,6 +266,20 @@ fn fresh_sensor(id: NodeId, sites: [Site], rain: Rainfall) -> Sensor {
   claim result.has_reading() == (rain.reading_of(id) is not none)
 
   Sensor(id, sites[id].distance, rain.round, rain.gauges[id - 1].reading())
+}
+
+fn Marsh.crash_all(edit self, crashes: [Crash]) {
+  claim identical(@base.saved, old @base.saved)
+  claim identical(@base.roster, old @base.roster)
+  claim every node, planned in old @restart_at {
+    if planned is none and any crash in crashes { crash.node == node } {
+      @restart_at[node] is some(restart) and restart > @now
+    } else {
+      @restart_at[node] == planned
+    }
+  }
+
+  for crash in crashes { @crash(crash) }
 }
 
 fn Marsh.crash(edit self, crash: Crash) {
@@ -270,6 +314,12 @@ fn Marsh.step(edit self) {
     if planned is none { @restart_at[node] is none }
   }
 
+  // It notes each node that spends this tick down, and no other.
+  claim every node, planned in old @restart_at {
+    @was_down.has(node) == ((old @was_down).has(node) or is_down(node, @restart_at, @rain))
+      and (planned != old @now or @restart_at[node] is none)
+  }
+
   // No sensor ends a tick with a parent that has gone quiet.
   claim every sensor in @sensors { not sensor.has_quiet_parent(old @now) }
   claim identical(@base.roster, old @base.roster)
@@ -279,10 +329,9 @@ fn Marsh.step(edit self) {
       @restart_at[node] = none
       @record(node, :restarted)
     }
-
-    if not @is_up(node) { @was_down.add(node) }
   }
 
+  @note_who_is_down()
   for envelope in @network.arrivals(@now) {
     invariant every Sensor.receive(_, _, _, message) returned _ {
       message.is_backed_by(@base.saved)
@@ -301,6 +350,21 @@ fn Marsh.step(edit self) {
   }
 
   @now += 1
+}
+
+fn Marsh.note_who_is_down(edit self) {
+  claim every node in 0..@sites.size {
+    @was_down.has(node) == ((old @was_down).has(node) or is_down(node, @restart_at, @rain))
+  }
+
+  for node in 0..@sites.size {
+    invariant every other in 0..@sites.size {
+      @was_down.has(other)
+        == ((old @was_down).has(other) or (other < node and is_down(other, @restart_at, @rain)))
+    }
+
+    if not @is_up(node) { @was_down.add(node) }
+  }
 }
 
 fn Marsh.has_crashed(self, node: NodeId) -> Bool { @restart_at[node] is not none }
