@@ -1,6 +1,6 @@
 // Whole marshes in made-up weather, judged against the readings themselves.
 import ./base { Report }
-import ./layout
+import ./layout { Point }
 import ./network { Faults }
 import ./rainfall { NodeId, base_id }
 import ./samples { cut_off }
@@ -108,6 +108,37 @@ test "once the crashes stop, only the dead and the cut off are missing" (
   report = marsh.run_round(readings, crashes, 1000).report
   expect_exact(report, readings)
   expect report.missing.list() == cut_off(sites, dead)
+}
+
+test "on a crowded map, just the sensors with a reading and a working chain are counted" (
+  seed: Int,
+  sensors: Few,
+) {
+  // There are so few spots that sensors often share one, or tie in distance.
+  var rng = random.new(seed)
+  points = List.filled_by(sensors + 1, _ => Point { x: rng.between(-2, 2), y: rng.between(-2, 2) })
+  sites = layout.from_points(points, rng.between(1, 3))
+
+  var gauges = telltale_readings(sensors, 1), blank = List<NodeId>(), off = List<NodeId>()
+  for id in 1..=sensors {
+    if happens(20, edit rng) {
+      gauges[id - 1] = :blank
+      blank.push(id)
+    } else if happens(20, edit rng) {
+      gauges[id - 1] = :off
+      off.push(id)
+    }
+  }
+
+  faults = Faults { loss: 30, repeat: 20, late: 10, delay: 4, late_by: 100 }
+  var marsh = Marsh(sites, faults, random.stream(seed, 1))
+  report = marsh.run_round(gauges, make_crashes(sensors, 50, 60, 80, edit rng), 600).report
+  expect_exact(report, gauges)
+
+  stranded = cut_off(sites, off)
+  for id in 1..=sensors {
+    expect report.missing.has(id) == (blank.has(id) or stranded.has(id))
+  }
 }
 
 test "who's counted doesn't depend on what the gauges read, even if they're dry" (

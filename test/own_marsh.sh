@@ -1,0 +1,87 @@
+#!/bin/sh
+# Runs the built program on large maps, and checks what it prints against the file of readings.
+set -eu
+
+# Writes a grid with this many sensors, columns and meters between neighbors, and this many rounds.
+# Every tenth gauge is empty, and from round 2 on, so is another in each ten, or else it's down.
+make_files() {
+  awk -v sensors="$1" -v columns="$2" -v gap="$3" -v rounds="$4" 'BEGIN {
+    print "name,x,y\nbase,-10000000,10000000" > "map.csv"
+    for (at = 0; at < sensors; at++) {
+      x = at % columns * gap - 10000000
+      y = 10000000 - int(at / columns) * gap
+      printf "g%d,%d,%d\n", at, x, y > "map.csv"
+    }
+
+    printf "day" > "rain.csv"
+    for (at = sensors - 1; at >= 0; at--) printf ",g%d", at > "rain.csv"
+    for (round = 1; round <= rounds; round++) {
+      printf "\nday%d", round > "rain.csv"
+      for (at = sensors - 1; at >= 0; at--) {
+        cell = sprintf("%d.%d", (at * 7919 + round * 104729) % 100000, at % 10)
+        if (round > 1 && (at + round) % 10 == 0) cell = round % 2 ? "down" : ""
+        printf ",%s", (at % 10 == 5 ? "" : cell) > "rain.csv"
+      }
+    }
+  }'
+}
+
+# Each total has to be the cells of the sensors that aren't named, each of which has a reading. Each
+# that is named has to get one reason, in order, which is "no reading" just if its cell is empty.
+audit() {
+  "$PROGRAM" --map map.csv --readings rain.csv --why "$@" > out
+  awk '
+    function tenths(millimeters) { sub(/\./, "", millimeters); return millimeters + 0 }
+    function fault() { print "wrong: " substr($0, 1, 100); failed = 1 }
+    NR == FNR { row[rows++] = $0; next }
+    $1 == "round" {
+      if (explained != missing) fault()
+      columns = split(row[0], name, ",")
+      split(row[++rounds], cell, ",")
+      split("", is_named)
+      explained = missing = total = 0
+      for (field = 11; field <= NF; field++) { named[++missing] = $field; is_named[$field] = 1 }
+      for (column = 2; column <= columns; column++) {
+        cell_of[name[column]] = cell[column]
+        if (name[column] in is_named) continue
+        if (cell[column] == "" || cell[column] == "down") fault()
+        total += tenths(cell[column])
+      }
+      if ($2 != cell[1] ":" || total != tenths($3) || $6 + missing != columns - 1) fault()
+      next
+    }
+    {
+      sensor = named[++explained]
+      if ($1 != sensor ":" || (cell_of[sensor] == "") != ($2 " " $3 == "no reading")) fault()
+    }
+    END { exit failed || explained != missing || rounds != rows - 1 }
+  ' rain.csv out
+}
+
+expect_text() {
+  grep -qF -- "$1" out || { echo "the output never says '$1'"; exit 1; }
+}
+
+# Years of records in a storm, in which every reason but "out of reach" has to come up.
+make_files 40 5 120 1000
+audit --loss 55 --repeat 40 --late 15 --crash 20 --downtime 120
+for text in ': no reading' ': down' ': cut off' ': base down' ': late'; do expect_text "$text"; done
+
+# Every gauge that has a reading is counted in a wide marsh, a long line and a crowd on one spot.
+make_files 3000 55 120 1
+audit --crash 0 --deadline 2000
+expect_text '2700 of 3000 sensors'
+
+make_files 1000 1000 200 1
+audit --crash 0
+expect_text '900 of 1000 sensors'
+
+make_files 300 20 0 1
+audit --crash 0 --range 1
+expect_text '270 of 300 sensors'
+
+# Only the sensor on the base's own spot is in reach, in a marsh that's as wide as a map allows.
+make_files 10201 101 200000 1
+audit --crash 0 --range 100000
+expect_text '1 of 10201 sensors'
+expect_text 'g10200: out of reach'
