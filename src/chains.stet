@@ -39,13 +39,11 @@ pub fn shortest(sites: [Site], down: BitSet) -> List<Size?> {
 
   // Working outward settles each node's closer neighbors before it.
   var outward = List.filled_by(sites.size, id => NodeId(id))
-  prove every id in 0..sites.size { outward[id] == id and outward.has(id) }
   outward.sort_by_int(id => sites[id].distance)
-  prove every id in 0..sites.size { outward.has(id) }
 
   var lengths: List<Size?> = List.filled(sites.size, none)
   for at, id in outward {
-    invariant lengths.size == sites.size
+    // Each node is either still to come or settled.
     invariant every node in 0..sites.size {
       outward[at..].has(node) or is_shortest(lengths[node], node, sites, down)
     }

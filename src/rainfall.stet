@@ -46,7 +46,6 @@ pub proof fn total_of_one(rain: Rainfall, sensors: BitSet, sensor: NodeId) {
   // Everyone else's share is 0.
   spec places = range_list(0, rain.gauges.size)
   sum_without(places, sensor - 1, at => rain.share(sensors, at))
-  prove every at in places.without(sensor - 1) { rain.share(sensors, at) == 0 }
 }
 
 pub proof fn total_of_union(rain: Rainfall, left: BitSet, right: BitSet, both: BitSet) {

@@ -333,6 +333,7 @@ fn Marsh.step(edit self) {
 
   @note_who_is_down()
   for envelope in @network.arrivals(@now) {
+    // Only its own tick changes what the base station has saved, so each delivery stays backed.
     invariant every Sensor.receive(_, _, _, message) returned _ {
       message.is_backed_by(@base.saved)
     }
@@ -342,6 +343,7 @@ fn Marsh.step(edit self) {
 
   if @is_up(base_id) { @tick_base() }
   for id in 1..@sites.size {
+    // Each sensor so far has given up a quiet parent, or is down and has none.
     invariant every at, sensor in @sensors {
       if at + 1 < id { not sensor.has_quiet_parent(@now) }
     }
