@@ -1,6 +1,6 @@
 # marsh
 
-Rain gauges in a marsh total their readings up a changing tree. This has the rules that each node follows, and a command that runs them with made-up readings on a simulated network, which loses, delays and repeats messages while nodes crash and restart.
+Rain gauges in a marsh total their readings up a changing tree. This has the rules that each node follows, and a command that runs them on a simulated network, which loses, delays and repeats messages while nodes crash and restart. The marsh and its readings are made up, unless you give it your own.
 
     $ stet build
     $ tmp/main --rounds 3
@@ -20,32 +20,79 @@ Rain gauges in a marsh total their readings up a changing tree. This has the rul
       messages: 939 sent, 564 lost, 35 repeated, 7 late
     round 1: 84.7 mm from 6 of 6 sensors, complete
 
-A round of 1,000 sensors takes about 0.15 s to simulate, and one of 20,000 about a minute.
+The default deadline ignores the faults, so with a long `--delay` or a heavy `--loss`, raise `--deadline` too.
+
+There's no limit on size, and a run that's too large runs out of memory. Memory grows with the square of the sensors: about 100 MB for 10,000, and over 2.5 GB for 200,000. A round of 1,000 sensors takes about 0.15 s to simulate, and one of 20,000 about a minute. On a map, time also grows with the pairs of nodes in range, and finding those takes half a minute for 100,000 sensors.
+
+## Your own marsh
+    $ cat map.csv
+    name,x,y
+    reed,512150,5712000
+    sedge,512300,5712000
+    base,512000,5712000
+    pool,512450,5712000
+    alder,512000,5712180
+    $ cat rain.csv
+    date,alder,pool,reed,sedge
+    2027-01-01,4,1.5,0,2.2
+    2027-01-02,0.4,3.0,,10
+    2027-01-03,7.1,6.6,down,
+    2027-01-04,1,2,3,4
+    $ tmp/main --map map.csv --readings rain.csv --loss 0 --late 0 --crash 0 --why
+    round 2027-01-01: 7.7 mm from 4 of 4 sensors, complete
+    round 2027-01-02: 13.4 mm from 3 of 4 sensors, missing reed
+      reed: no reading
+    round 2027-01-03: 7.1 mm from 1 of 4 sensors, missing reed sedge pool
+      reed: down
+      sedge: no reading
+      pool: cut off
+    round 2027-01-04: 10.0 mm from 4 of 4 sensors, complete
+
+**`--map FILE`** takes the place of `--sensors`. The row named `base` is the base station, and the others are the roster, in the order in which the output lists them. Names are unique, and made of ASCII letters, digits, `-` and `_`. Positions are whole meters, from -10000000 to 10000000. Nodes hear each other when they're at most `--range METERS` apart (1 to 100000, and 200 by default). A *chain* leads from a sensor to the base, each hop to a strictly closer neighbor, and a sensor that has none stays on the roster. The default deadline is 100 ticks, plus 20 for each hop in the longest of the sensors' shortest chains.
+
+**`--readings FILE`** needs a map, and takes the place of `--rounds`. Its header has any first cell, and then each sensor's name once, in any order. Each row is a round, and starts with a label, which can't be empty or hold a line break. Each other cell is one of these:
+- Millimeters, from 0 to 99999.9, with at most one decimal.
+- Empty: the gauge gave no reading, but its radio still relays for others.
+- `down`: the sensor is off for that whole round. Drawn faults and crashes still apply.
+
+Both files may have quotes, CRLF and a byte order mark. One that breaks these rules is refused before any round is printed, with exit code 2 and, where a line is at fault, `FILE:LINE`.
+
+**`--why`** works on any run, and gives each missing sensor the first of these reasons that's true. "Was down" means at any time in that round.
+1. `no reading`: its cell is empty.
+2. `out of reach`: it has no chain.
+3. `down`: it was down.
+4. `cut off`: each of its chains passes through a sensor that was down.
+5. `base down`: the base was down.
+6. `late`: none of the above.
 
 ## The rules that the nodes follow
 - **Parents** (src/sensor.stet). Every 5 ticks, the base station and each sensor that has a parent send a beacon. A sensor takes the first closer neighbor that it hears, and gives it up after 35 ticks of silence.
-- **Sums** (src/sums.stet, src/inbox.stet). A sum has a round, a set of contributors and one total. A node holds each child's latest sum apart. Every 5 ticks a sensor adds them to its reading, fullest first, leaves out any that overlap, and sends its parent the result. It forgets a child that goes quiet, so a reading that has moved leaves its old path.
+- **Sums** (src/sums.stet, src/inbox.stet). A sum has a round, a set of contributors and one total. A node holds each child's latest sum apart. Every 5 ticks a sensor adds them to its reading, if it has one, fullest first, leaves out any that overlap, and sends its parent the result. It forgets a child that goes quiet, so a reading that has moved leaves its old path.
 - **Roll calls** (src/base.stet). When its total has stopped growing for 15 ticks, the base station saves it, and the beacons spread the word of who's in it. Nodes drop the sums that contain those sensors, so whoever was left out by an overlap arrives in a new sum.
 - **The deadline.** The base station reports its fullest total, and names the rest of the roster as missing.
 
 ## What's proved
-These hold for any readings, losses, delays, repeats and crashes, and for any map on which neighbors hear each other and the base station is at distance 0. Every map that the command makes is proved to be one. The numbers are those of the rules in NOTES.md, and the claims are on `Marsh` and `Marsh.run_round`, which cover the nodes and the network together, unless another place is named.
+These hold for any readings, losses, delays, repeats and crashes, and for any map on which neighbors hear each other and the base station is at distance 0. Every map that the command makes up or accepts is proved to be one. The numbers are those of the rules in NOTES.md, and the claims are on `Marsh` and `Marsh.run_round`, which cover the nodes and the network together, unless another place is named.
 - **Totals (1 to 3).** Two sums are added exactly when they're of the same round and share no sensor (`Sum.merge`). Each round's total is exactly that round's readings of the sensors that it claims, each counted once.
 - **The missing (4).** Each sensor on the roster is either claimed or named as missing, never both, and nobody else is either.
+- **Gauges with no reading (8).** One that's empty or `down` is named as missing, and is never counted. Just an empty cell is read as empty, and just `down` as down, and each sensor gets the cell under its own name (src/readings_file.stet).
+- **Reasons (9).** Each missing sensor gets exactly one, in the report's order, and it's the first that's true (`reasons.explain`). A node counts as having been down just if it was off, was still in an earlier outage, or crashed in that round. The search for chains finds one just when there is one, and finds the shortest (src/chains.stet).
 - **Sums that arrive.** The base station never holds a sum that it could add to its total. It adds each sum of this round that it receives, unless that overlaps the total, or it holds one that the same child sent no earlier (`Base`, `Base.receive`).
 - **Parents (5).** A sensor's parent is its neighbor, and is closer to the base station on the map. Each sum is sent to its sender's parent of that moment. No sensor ends a tick with a parent that has gone quiet (`Marsh.step`), and one with no parent takes the next closer node whose beacon it receives in that round (`Sensor.receive`).
-- **The map (5).** Its distances are the true straight-line ones, a node's neighbors are exactly the nodes in radio range, and every sensor has a closer one (src/layout.stet).
-- **Roll calls (6).** If any sensor receives word that someone is counted in this round, that reading is in the round's total, whoever crashes afterward. A sensor never follows another round's roll call. Until it's told that it's counted, a sensor that has a parent includes its own reading whenever it's due to send, and only sending makes it due later (`Sensor.tick`, `Sensor.receive`).
-- **Crashes.** A node that's down receives and sends nothing. A sensor that's down has no parent, no child's sum and no roll call, and the base station has only what it saved. A crash takes a working node down for just the time that was drawn for it, which is at most `--downtime`, and nothing shortens or lengthens that outage (`Marsh.crash`, `make_crashes`).
-- **The options.** `--sensors`, `--loss`, `--repeat`, `--late`, `--delay`, `--crash` and `--downtime` reach the map, the network and the maker of crashes unchanged. There are `--rounds` rounds, and each lasts for exactly `--deadline` ticks (src/main.stet).
+- **The map (5).** Sensors compare by their true straight-line distances, and a node's neighbors are exactly the nodes in radio range. On your own map the base station is closer than any sensor, and on a made-up one every sensor has a closer neighbor (src/layout.stet).
+- **Roll calls (6).** If any sensor receives word that someone is counted in this round, that reading is in the round's total, whoever crashes afterward. A sensor never follows another round's roll call. Until it's told that it's counted, a sensor that has a reading and a parent includes its own reading whenever it's due to send, and only sending makes it due later (`Sensor.tick`, `Sensor.receive`).
+- **Crashes.** A node that's down, by a crash or by its cell, receives and sends nothing. A sensor that's down has no parent, no child's sum and no roll call, and the base station has only what it saved. A crash takes a node that isn't already in an outage down for just the time that was drawn for it, which is at most `--downtime`, and nothing shortens or lengthens that outage, not even a `down` cell (`Marsh.crash`, `make_crashes`).
+- **The options.** `--sensors`, `--range`, `--loss`, `--repeat`, `--late`, `--delay`, `--crash` and `--downtime` reach the map, the network and the maker of crashes unchanged. There are `--rounds` rounds, or one for each row that was read, in order and with that row's label. Each lasts for exactly `--deadline` ticks, and a map's default is the one given above. No round runs if a file is refused (src/main.stet).
 
-Each round's `Report` is proved to be printed, once and in order, as the line that `report_line` makes of it (src/main.stet). That line's words and numbers are only tested. The proofs take the model in NOTES.md as given: no message is forged or corrupted, a gauge reads the same after a restart, and what the base station has saved survives.
+Each round's `Report` is proved to be printed, once and in order, as the line that `report_line` makes of it (src/main.stet). With `--why`, its reasons are proved to follow it. Those lines' words, names and numbers are only tested. The proofs take the model in NOTES.md as given: no message is forged or corrupted, a gauge reads the same after a restart, and what the base station has saved survives.
 
 ## What's only tested
-- That readings get through at all (7), and so that a lost parent's replacement ever offers itself. An empty total that names everyone as missing would meet the proofs. On generated maps, once a generated storm settles, only dead and cut-off sensors are missing at a generous deadline. Who's counted doesn't depend on the readings, even if they're all 0.
+- That readings get through at all (7), and so that a lost parent's replacement ever offers itself. An empty total that names everyone as missing would meet the proofs. On generated maps, once a generated storm settles, only the sensors that are dead, off, cut off or without a reading are missing at a generous deadline. Who's counted doesn't depend on the readings, even if they're all 0.
+- That `--why` changes no total (9).
+- Reading the files: their rows, names, positions, amounts and labels, which files are refused, and what a refusal says.
 - That the base station's total shrinks only when it crashes, and that of two sums that overlap, a node tries the fuller first.
 - That messages are really lost, repeated and delayed, and that nodes really crash, as often as asked, and that delays and downtimes cover their whole ranges.
 - That the made-up readings differ enough to show a wrong total.
-- The options' defaults and ranges, `--seed`, the trace, and the printed text, including the examples above. test/audit.sh checks the built program's totals and missing sensors against the readings that it prints.
+- The options' defaults and ranges, `--seed`, the trace, and the printed text, including the examples above. test/audit.sh checks the built program's totals and missing sensors against the readings that it prints, and test/own_marsh.sh checks them against large files.
 
-Overflow and indexes that the compiler couldn't prove safe are checked at run time, and so is that a round is given one reading for each sensor.
+Overflow and indexes that the compiler couldn't prove safe are checked at run time, and so is that a round is given one gauge for each sensor.

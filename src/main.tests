@@ -241,6 +241,7 @@ fn run_on(map: Str, rain: Str, options: Str = "") -> CommandResult {
 
 fn printed(lines: [Text]) -> CommandResult { CommandResult { stdout: "{lines.join("\n")}\n" } }
 
+// This is also the README's example of one's own files.
 test "each row is a round, and an empty or down gauge is missing" with scenarios {
   rain = "date,alder,pool,reed,sedge\n"
     + "2027-01-01,4,1.5,0,2.2\n"
