@@ -9,6 +9,11 @@ const max_reading = 999_999
 pub data Round { label: Text, gauges: List<Gauge> }
 
 pub fn parse(contents: [u8], roster: [Text]) -> List<Round> {
+  // Each row is read by the columns that were found for this roster.
+  claim before parse_round(_, used) {
+    last find_columns(_, names) returned found and names == roster and used == found
+  }
+
   var rows = Sheet(contents)
   columns = find_columns(rows, roster)
 
