@@ -13,7 +13,7 @@ const radio_range = 200
 const reach = (radio_range + max_offset) / cell_width
 
 // Distances are only compared, so they're kept squared, which makes them exact.
-pub data Site { distance: Int, neighbors: List<NodeId> }
+pub data Site { distance: Int, neighbors: List<NodeId>, named_parent: NodeId? = none }
 
 pub data Point { x: Int, y: Int }
 

@@ -38,6 +38,13 @@ pub fn tangle(sensors: Size, edit rng: Rng) -> List<Site> {
   sites
 }
 
+// Has most sensors name one of their neighbors, whether or not it's closer.
+pub fn name_parents(edit sites: List<Site>, edit rng: Rng) {
+  for edit site in sites[1..] {
+    if happens(80, edit rng) { site.named_parent = rng.choice(site.neighbors) }
+  }
+}
+
 // The sensors that have no chain of live, ever closer neighbors to the base station.
 pub fn cut_off(sites: [Site], dead: [NodeId]) -> List<Int> {
   ids = List.filled_by(sites.size, id => id)

@@ -3,7 +3,7 @@ import ./base { Report }
 import ./layout { Point }
 import ./network { Faults }
 import ./rainfall { NodeId, base_id }
-import ./samples { cut_off }
+import ./samples { cut_off, name_parents }
 import ./simulation { Marsh }
 
 type Few = Int where 1 <= it <= 30
@@ -63,7 +63,8 @@ test "whatever fails, each total is exact, and each parent is a closer neighbor"
 ) {
   var rng = random.new(seed)
   deadline = 1 + Int(extra_ticks)
-  sites = layout.scatter(sensors, edit rng)
+  var sites = layout.scatter(sensors, edit rng)
+  if each(false, true) { name_parents(edit sites, edit rng) }
   faults = Faults { loss, repeat, late, delay, late_by: 2 * deadline }
   var marsh = Marsh(sites, faults, random.stream(seed, 1))
   for round in 1..=5 {
@@ -117,7 +118,8 @@ test "on a crowded map, just the sensors with a reading and a working chain are 
   // There are so few spots that sensors often share one, or tie in distance.
   var rng = random.new(seed)
   points = List.filled_by(sensors + 1, _ => Point { x: rng.between(-2, 2), y: rng.between(-2, 2) })
-  sites = layout.from_points(points, rng.between(1, 3))
+  var sites = layout.from_points(points, rng.between(1, 3))
+  if each(false, true) { name_parents(edit sites, edit rng) }
 
   var gauges = telltale_readings(sensors, 1), blank = List<NodeId>(), off = List<NodeId>()
   for id in 1..=sensors {

@@ -1,5 +1,5 @@
 // The rules that a sensor follows. It starts afresh in each round and after each crash, with only
-// its number, its distance and its gauge's reading, if there is one.
+// its number, its distance, any parent that the map names, and any reading from its gauge.
 import ./inbox { Inbox, Received, Verdict }
 import ./messages { Beacon, Message, RollCall, Send, Tick, quiet_after, send_period }
 import ./rainfall { NodeId, Rainfall, Reading, RoundNumber }
@@ -10,6 +10,7 @@ pub data Parent { id: NodeId, distance: Int, heard_at: Tick }
 pub type Sensor {
   pub readonly id: NodeId,
   pub readonly distance: Int,  // From the base station.
+  pub readonly named_parent: NodeId?,
   pub readonly parent: Parent? = none,
   own: Sum,  // This is empty if the gauge gave no reading.
   inbox: Inbox,
@@ -18,6 +19,7 @@ pub type Sensor {
   // Each step up the tree gets closer to the base station, so parents can't form a loop.
   claim if @parent is some(parent) { parent.distance < @distance }
   claim every method { @id == old @id and @distance == old @distance }
+  claim every method { @named_parent == old @named_parent }
   claim every id: Int { @own.contributors.has(id) == (id == @id and @has_reading()) }
   claim every method { identical(@own, old @own) }
   claim @inbox.roll_call.round == @own.round
@@ -46,8 +48,15 @@ pub spec fn Sensor.has_quiet_parent(self, now: Tick) -> Bool {
   @parent is some(parent) and now - parent.heard_at >= quiet_after
 }
 
-pub fn Sensor.new(id: NodeId, distance: Int, round: RoundNumber, reading: Reading?) -> Sensor {
+pub fn Sensor.new(
+  id: NodeId,
+  distance: Int,
+  named_parent: NodeId?,
+  round: RoundNumber,
+  reading: Reading?,
+) -> Sensor {
   claim result.id == id and result.distance == distance and result.round() == round
+  claim result.named_parent == named_parent
   claim result.remembers_nothing() and result.has_reading() == (reading is not none)
   claim every rain: Rainfall {
     if rain.reading_of(id) == reading { result.agrees_with(rain) }
@@ -56,6 +65,7 @@ pub fn Sensor.new(id: NodeId, distance: Int, round: RoundNumber, reading: Readin
   Sensor {
     id,
     distance,
+    named_parent,
     own: if reading is some(amount) { Sum.of_reading(round, id, amount) } else { Sum.empty(round) },
     inbox: Inbox(RollCall.first(round)),
   }
@@ -99,8 +109,10 @@ pub fn Sensor.receive(
       if beacon.roll_call.round != @own.round { return none }
       @inbox.hear(beacon.roll_call)
 
-      // It keeps a parent for as long as it hears it, since each change can cause an overlap.
-      if beacon.distance < @distance and (@parent is none or @parent?.id == sender) {
+      // Each change can cause an overlap, so it only leaves a parent that it still hears for the
+      // named one. Even that has to be closer, or parents could form a loop.
+      is_wanted = @parent is none or @parent?.id == sender or @named_parent == sender
+      if is_wanted and beacon.distance < @distance {
         @parent = Parent { id: sender, distance: beacon.distance, heard_at: now }
       }
 

@@ -1,6 +1,8 @@
 import ./samples { reading_of, roll_call_of, sum_of }
 
-fn sensor_three() -> Sensor { Sensor(3, 300, 1, reading_of(3)) }
+fn sensor_three(named_parent: NodeId? = none) -> Sensor {
+  Sensor(3, 300, named_parent, 1, reading_of(3))
+}
 
 fn beacon_at(distance: Int, roll_call: RollCall = RollCall.first(1)) -> Message {
   :beacon(Beacon { distance, roll_call })
@@ -67,4 +69,42 @@ test "a child that has moved away leaves its old parent's sum" {
   sensor.receive(30, 1, beacon_at(100))
   expect sensor.sums_sent(30) == [(1, 1100)]
   expect sensor.sums_sent(35) == [(1, 100)]
+}
+
+test "a sensor moves to its named parent at once, with its children's sums, and sends when it's due" {
+  var sensor = sensor_three(named_parent: 2)
+  sensor.receive(0, 1, beacon_at(100))
+  sensor.receive(0, 4, :sum(sum_of([4]), 0))
+  expect sensor.sums_sent(0) == [(1, 1100)]
+
+  sensor.receive(2, 2, beacon_at(200))
+  expect sensor.parent?.id == 2
+  for now in 2..5 { expect sensor.tick(now).is_empty() }
+  expect sensor.sums_sent(5) == [(2, 1100)]
+}
+
+test "a named parent is only left when it goes quiet, and is taken again when it's back" {
+  var sensor = sensor_three(named_parent: 2)
+  sensor.receive(0, 2, beacon_at(200))
+  sensor.receive(34, 1, beacon_at(100))
+  expect sensor.sums_sent(34) == [(2, 100)]
+  expect sensor.tick(35).is_empty() and sensor.parent is none
+
+  sensor.receive(40, 1, beacon_at(100))
+  sensor.receive(40, 0, beacon_at(0))
+  expect sensor.sums_sent(40) == [(1, 100)]
+
+  sensor.receive(45, 2, beacon_at(200))
+  expect sensor.sums_sent(45) == [(2, 100)]
+}
+
+test "a named parent that's no closer, or is in another round, isn't taken" {
+  var sensor = sensor_three(named_parent: 2)
+  offer = each(beacon_at(300), beacon_at(301), beacon_at(200, RollCall.first(0)))
+  sensor.receive(0, 2, offer)
+  expect sensor.parent is none
+
+  sensor.receive(1, 1, beacon_at(100))
+  sensor.receive(2, 2, offer)
+  expect sensor.parent?.id == 1
 }

@@ -265,7 +265,7 @@ fn fresh_sensor(id: NodeId, sites: [Site], rain: Rainfall) -> Sensor {
   claim is_placed(result, id, sites)
   claim result.has_reading() == (rain.reading_of(id) is not none)
 
-  Sensor(id, sites[id].distance, rain.round, rain.gauges[id - 1].reading())
+  Sensor(id, sites[id].distance, sites[id].named_parent, rain.round, rain.gauges[id - 1].reading())
 }
 
 fn Marsh.crash_all(edit self, crashes: [Crash]) {
@@ -392,9 +392,9 @@ fn Marsh.deliver(edit self, envelope: Envelope) {
   if receiver == base_id {
     verdict = @base.receive(@now, sender, message)
   } else {
-    had_parent = @sensors[receiver - 1].parent is not none
+    parent_before = @sensors[receiver - 1].parent?.id
     verdict = @sensors[receiver - 1].receive(@now, sender, message)
-    if not had_parent and @sensors[receiver - 1].parent is some(parent) {
+    if @sensors[receiver - 1].parent is some(parent) and parent_before != parent.id {
       @record(receiver, :picked_parent(parent.id))
     }
   }

@@ -1,14 +1,14 @@
 import ./network { Percent, happens }
 import ./rainfall { Reading }
-import ./samples { cut_off, gauges_of, tangle }
+import ./samples { cut_off, gauges_of, name_parents, tangle }
 
 // Sensor 3 can reach the base station through 1 or through 2, and sensor 4 only through 3.
-fn diamond(faults: Faults = Faults {}) -> Marsh {
+fn diamond(faults: Faults = Faults {}, named_by_three: NodeId? = none) -> Marsh {
   sites: List<Site> = [
     Site { distance: 0, neighbors: [1, 2] },
     Site { distance: 1, neighbors: [0, 3] },
     Site { distance: 1, neighbors: [0, 3] },
-    Site { distance: 2, neighbors: [1, 2, 4] },
+    Site { distance: 2, neighbors: [1, 2, 4], named_parent: named_by_three },
     Site { distance: 3, neighbors: [3] },
   ]
 
@@ -48,7 +48,7 @@ test "a parent dies after passing a reading on, and its child counts once under 
 }
 
 test "whichever node crashes and whenever, everyone counts once after it restarts" {
-  var marsh = diamond()
+  var marsh = diamond(named_by_three: each(none, some(2)))
   crash = Crash { node: each(0..5), at: each(0..40), downtime: each(1, 30) }
   expect marsh.run_round(digits, [crash], 150).total_and_missing() == (1111, [])
 }
@@ -57,6 +57,26 @@ test "a sensor that crashes forgets its parent, and picks one again when it's ba
   var marsh = diamond()
   outcome = marsh.run_round(digits, [Crash { node: 4, at: 20, downtime: 1 }], 100)
   expect outcome.happenings_at(4) is [:picked_parent(3), :crashed, :restarted, :picked_parent(3)]
+}
+
+test "a sensor moves to its named parent without giving one up, and does so again after a crash" {
+  var marsh = diamond(named_by_three: 2)
+  outcome = marsh.run_round(digits, [Crash { node: 3, at: 20, downtime: 1 }], 100)
+  expect outcome.happenings_at(3) is [
+    :picked_parent(1),
+    :picked_parent(2),
+    :crashed,
+    :restarted,
+    :picked_parent(1),
+    :picked_parent(2),
+  ]
+}
+
+test "whenever a sensor moves to its named parent, it and its child count once" {
+  var marsh = diamond(named_by_three: 2)
+  outcome = marsh.run_round(digits, [Crash { node: 2, at: 0, downtime: each(1..60) }], 100)
+  expect outcome.happenings_at(3) is [:picked_parent(1), :picked_parent(2)]
+  expect outcome.total_and_missing() == (1111, [])
 }
 
 test "a sensor that crashes forgets its children's sums" {
@@ -210,7 +230,8 @@ test "on any map, once any storm settles, everyone with a chain of live parents 
   has_gaps: Bool,
 ) {
   var rng = random.new(seed)
-  sites = tangle(rng.between(1, 16), edit rng)
+  var sites = tangle(rng.between(1, 16), edit rng)
+  if each(false, true) { name_parents(edit sites, edit rng) }
   faults = Faults {
     loss: Percent(rng.between(0, 100)),
     repeat: Percent(rng.between(0, 100)),
