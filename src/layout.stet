@@ -23,6 +23,10 @@ fn Point.squared_distance(self, other: Point) -> Int {
   (@x - other.x).pow(2) + (@y - other.y).pow(2)
 }
 
+pub fn Point.is_in_range(self, other: Point, range: Int) -> Bool {
+  @squared_distance(other) <= range * range
+}
+
 // The number of cells along one side.
 pub fn width_for(sensors: Size) -> Int { sensors.isqrt() + 1 }
 
@@ -49,8 +53,8 @@ pub spec fn has_closer_neighbor(id: Int, sites: [Site]) -> Bool {
 }
 
 // Returns a site for each point. The first is the base station's, and radios reach `range` meters.
-pub fn from_points(points: [Point], range: Int) -> List<Site> {
-  require points.size > 0
+pub fn from_points(points: [Point], named_parents: [NodeId?], range: Int) -> List<Site> {
+  require points.size > 0 and named_parents.size == points.size
   claim result.size == points.size and is_sound(result)
 
   // The base station is closer than any sensor, and sensors compare by their true distances.
@@ -72,6 +76,7 @@ pub fn from_points(points: [Point], range: Int) -> List<Site> {
   List.filled_by(points.size, id => Site {
     distance: if id == base_id { 0 } else { points[id].squared_distance(points[base_id]) + 1 },
     neighbors: all_in_range(id, points, range),
+    named_parent: named_parents[id],
   })
 }
 
@@ -81,7 +86,7 @@ fn all_in_range(id: Int, points: [Point], range: Int) -> List<NodeId> {
 
   var neighbors = List<NodeId>()
   for other, point in points {
-    if other != id and point.squared_distance(points[id]) <= range * range { neighbors.push(other) }
+    if other != id and point.is_in_range(points[id], range) { neighbors.push(other) }
   }
 
   neighbors

@@ -26,7 +26,7 @@ const default_range = 200
 
 // Totals rain readings up a tree of marsh sensors, over a simulated unreliable network.
 data Options {
-  map: cli.File?,         // a CSV of name,x,y in meters, with a row named base
+  map: cli.File?,         // a CSV of name,x,y[,parent] in meters, with a row named base
   range: Meters?,         // how far the map's radios reach (200 by default)
   readings: cli.File?,    // a CSV with a row for each round, and a column for each sensor
   sensors: Sensors?,      // how many sensors to make up, without a map (24 by default)
@@ -95,12 +95,17 @@ fn lay_out(options: Options) -> Ground {
   claim if succeeds and options.map is not none {
     last map_file.parse returned map
       and result.roster == map.roster
-      and result.sites == layout.from_points(map.points, options.range else default_range)
+      and result.sites
+        == layout.from_points(map.points, map.named_parents, options.range else default_range)
   }
 
   if options.map is some(file) {
-    map = map_file.parse(io.read(file.path())) catch Flaw(flaw) { fail Refusal.of(file, flaw) }
-    sites = layout.from_points(map.points, options.range else default_range)
+    range = options.range else default_range
+    map = map_file.parse(io.read(file.path()), range) catch Flaw(flaw) {
+      fail Refusal.of(file, flaw)
+    }
+
+    sites = layout.from_points(map.points, map.named_parents, range)
     return Ground { roster: map.roster, sites }
   }
 

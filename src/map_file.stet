@@ -1,5 +1,6 @@
 // Reads the file that --map names.
 import ./layout { Point }
+import ./rainfall { NodeId, base_id }
 import ./sheet { Flaw, Sheet }
 
 const base_name = "base"
@@ -8,16 +9,23 @@ const name_characters = ascii_set_where(c => c is 'a'..='z' | 'A'..='Z' | '0'..=
 // In meters, either way from 0.
 const max_position = 10_000_000
 
-// The roster is in the file's order, and starts with sensor 1. The points start with the base
-// station's.
-pub data MarshMap { roster: List<Text>, points: List<Point> } where points.size == roster.size + 1
+// The roster is in the file's order, and starts with sensor 1. The points and the named parents
+// start with the base station's.
+pub data MarshMap { roster: List<Text>, points: List<Point>, named_parents: List<NodeId?> }
+  where points.size == roster.size + 1 and named_parents.size == points.size
 
-pub fn parse(contents: [u8]) -> MarshMap {
+// A `parent` cell that's filled in, on this node's row.
+type ParentCell { node: NodeId, name: Text, line: Size }
+
+// Radios reach `range` meters.
+pub fn parse(contents: [u8], range: Int) -> MarshMap {
   var rows = Sheet(contents)
-  if rows.cells() is not ["name", "x", "y"] { fail rows.flaw("the header has to be name,x,y") }
+  if rows.cells() is not ["name", "x", "y"] | ["name", "x", "y", "parent"] {
+    fail rows.flaw("the header has to be name,x,y or name,x,y,parent")
+  }
 
-  var names = Set<Text>(), roster = List<Text>(), points = List<Point>()
-  var base: Point? = none
+  var ids = Map<Text, NodeId>(), roster = List<Text>(), points = List<Point>()
+  var base: Point? = none, parent_cells = List<ParentCell>()
   while rows.next() {
     name = rows.cells()[0]
     if name.is_empty() or not name.bytes.all(c => name_characters.has(c)) {
@@ -26,7 +34,7 @@ pub fn parse(contents: [u8]) -> MarshMap {
       )
     }
 
-    if not names.add(name) { fail rows.flaw("{name} is already on the map") }
+    if ids.has(name) { fail rows.flaw("{name} is already on the map") }
     point = Point { x: position(rows, 1), y: position(rows, 2) }
     if name == base_name {
       base = point
@@ -34,12 +42,38 @@ pub fn parse(contents: [u8]) -> MarshMap {
       roster.push(name)
       points.push(point)
     }
+
+    node: NodeId = if name == base_name { base_id } else { roster.size }
+    ids[name] = node
+    if rows.cells() is [_, _, _, parent] and not parent.is_empty() {
+      parent_cells.push(ParentCell { node, name: parent, line: rows.line() })
+    }
   }
 
   points.insert(0, base else fail Flaw { problem: "there's no row named {base_name}" })
   if roster.is_empty() { fail Flaw { problem: "there's no sensor" } }
-  MarshMap { roster, points }
+
+  // These come last, since a cell may name a later row.
+  var named_parents: List<NodeId?> = List.filled(points.size, none)
+  for cell in parent_cells {
+    named_parents[cell.node] = cell.find_parent(ids, points, range)
+  }
+
+  MarshMap { roster, points, named_parents }
 }
+
+fn ParentCell.find_parent(self, ids: Map<Text, NodeId>, points: [Point], range: Int) -> NodeId {
+  if @node == base_id { fail @flaw("the base can't have a parent") }
+  parent = ids.get(@name) else fail @flaw("the parent \"{@name}\" isn't on the map")
+  if parent == @node { fail @flaw("{@name} can't be its own parent") }
+  if not points[@node].is_in_range(points[parent], range) {
+    fail @flaw("the parent {@name} is out of radio range, which is {range} m")
+  }
+
+  parent
+}
+
+fn ParentCell.flaw(self, take problem: Text) -> Flaw { Flaw { line: @line, problem } }
 
 fn position(rows: Sheet, column: Int) -> Int {
   cell = rows.cells()[column]

@@ -33,8 +33,11 @@ pub fn Sheet.next(edit self) -> Bool {
 
 pub fn Sheet.cells(self) -> [Text] { @reader.row }
 
+// The line on which the current row starts.
+pub fn Sheet.line(self) -> Size { @reader.line }
+
 // A flaw in the current row.
-pub fn Sheet.flaw(self, take problem: Text) -> Flaw { Flaw { line: @reader.line, problem } }
+pub fn Sheet.flaw(self, take problem: Text) -> Flaw { Flaw { line: @line(), problem } }
 
 fn advance(edit reader: csv.Reader) -> Bool {
   reader.next() catch e { fail Flaw { line: e.line, problem: "{e.kind.message()}" } }
