@@ -132,6 +132,15 @@ fn Options.round_count(self, record: [Round]?) -> Int {
   if record is some(rounds) { rounds.size } else { @rounds else default_rounds }
 }
 
+// Otherwise the run would pass for a trial of routes that were never taken.
+fn warn_of_unusable_parents(ground: Ground) {
+  for id, site in ground.sites {
+    if site.named_parent is some(named) and ground.sites[named].distance >= site.distance {
+      io.print_error("marsh: {output.unusable_parent_warning(id, named, ground.roster)}")
+    }
+  }
+}
+
 fn print_trace(gauges: [Gauge], outcome: Outcome, roster: [Text]) {
   for at, gauge in gauges { Console.print(output.reading_line(at + 1, gauge, roster)) }
   for event in outcome.events { Console.print(output.event_line(event, roster)) }
@@ -260,7 +269,9 @@ fn read_and_run(options: Options) {
   }
 
   ground = lay_out(options)
-  run(options, ground, read_record(options, ground.roster))
+  record = read_record(options, ground.roster)
+  warn_of_unusable_parents(ground)
+  run(options, ground, record)
 }
 
 fn main() -> u8 {

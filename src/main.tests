@@ -511,3 +511,25 @@ test "the default deadline and the reasons ignore named parents" with scenarios 
     expect run_on(map, rain, "--loss 100 --crash 0 --why").stdout.ends_with("  c: late\n")
   })
 }
+
+test "a named parent that's no closer gets a warning, and otherwise changes nothing"
+    with scenarios {
+  // Sensors a and b name each other, and c ties with a.
+  looped = "name,x,y,parent\nbase,0,0,\na,100,0,b\nb,150,0,a\nc,0,100,a\n"
+  sound = "name,x,y,parent\nbase,0,0,\na,100,0,\nb,150,0,a\nc,0,100,\n"
+  rain = "day,a,b,c\nMon,1,10,100\n"
+
+  with_tool(() => {
+    stdout = run_on(sound, rain, calm_trace).stdout
+    expect stdout.ends_with("round Mon: 111.0 mm from 3 of 3 sensors, complete\n")
+    expect run_on(looped, rain, calm_trace) == CommandResult {
+      stdout,
+      stderr: "marsh: warning: sensor a won't take sensor b as its parent,"
+        + " since that's no closer to the base\n"
+        + "marsh: warning: sensor c won't take sensor a as its parent,"
+        + " since that's no closer to the base\n",
+    }
+
+    expect run_on(looped, "") == refused("rain.csv: the file is empty")
+  })
+}

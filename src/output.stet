@@ -39,6 +39,11 @@ pub fn traffic_line(traffic: Traffic) -> Text {
   "  messages: {sent} sent, {lost} lost, {repeated} repeated, {late} late"
 }
 
+pub fn unusable_parent_warning(sensor: NodeId, parent: NodeId, roster: [Text]) -> Text {
+  "warning: {name(sensor, roster)} won't take {name(parent, roster)} as its parent,"
+    + " since that's no closer to the base"
+}
+
 fn describe(happening: Happening, roster: [Text]) -> Text {
   match happening {
     :crashed => "crashes"
