@@ -24,6 +24,8 @@ fn Point.squared_distance(self, other: Point) -> Int {
 }
 
 pub fn Point.is_in_range(self, other: Point, range: Int) -> Bool {
+  claim result == (squared_gap(self, other) <= range * range)
+
   @squared_distance(other) <= range * range
 }
 
@@ -56,6 +58,7 @@ pub spec fn has_closer_neighbor(id: Int, sites: [Site]) -> Bool {
 pub fn from_points(points: [Point], named_parents: [NodeId?], range: Int) -> List<Site> {
   require points.size > 0 and named_parents.size == points.size
   claim result.size == points.size and is_sound(result)
+  claim every id, site in result { site.named_parent == named_parents[id] }
 
   // The base station is closer than any sensor, and sensors compare by their true distances.
   claim every id in 1..result.size {

@@ -93,7 +93,8 @@ fn lay_out(options: Options) -> Ground {
   }
 
   claim if succeeds and options.map is not none {
-    last map_file.parse returned map
+    last map_file.parse(_, meters) returned map
+      and meters == (options.range else default_range)
       and result.roster == map.roster
       and result.sites
         == layout.from_points(map.points, map.named_parents, options.range else default_range)

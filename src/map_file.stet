@@ -63,6 +63,14 @@ pub fn parse(contents: [u8], range: Int) -> MarshMap {
 }
 
 fn ParentCell.find_parent(self, ids: Map<Text, NodeId>, points: [Point], range: Int) -> NodeId {
+  // A cell is accepted just if it's a sensor's, and names another node that's in range.
+  claim succeeds
+    == (@node != base_id
+      and ids.get(@name) is some(named)
+      and named != @node
+      and points[@node].is_in_range(points[named], range))
+  claim if succeeds { ids.get(@name) == result }
+
   if @node == base_id { fail @flaw("the base can't have a parent") }
   parent = ids.get(@name) else fail @flaw("the parent \"{@name}\" isn't on the map")
   if parent == @node { fail @flaw("{@name} can't be its own parent") }

@@ -91,6 +91,20 @@ pub fn Sensor.receive(
     @parent?.id == sender
   }
 
+  // It takes its named parent's offer in this round, if that's closer, whatever parent it has.
+  claim if @named_parent == sender
+      and message is :beacon(beacon)
+      and beacon.roll_call.round == @round()
+      and beacon.distance < @distance {
+    @parent == Parent { id: sender, distance: beacon.distance, heard_at: now }
+  }
+
+  // It only ever moves to its named parent. So no offer draws it away from that one, and with none
+  // named, it keeps the parent that it has.
+  claim if old @parent is some(last) {
+    @parent is some(parent) and (parent.id == last.id or @named_parent == parent.id)
+  }
+
   // All that it believes about its parent comes from that parent's own beacons.
   claim @parent == old @parent
     or (message is :beacon(beacon)

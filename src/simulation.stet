@@ -59,6 +59,7 @@ pub type Marsh {
   claim every sensor in @sensors { sensor.round() == @rain.round }
 
   // Each sensor's parent is a neighbor that's closer on the map, and not just by its own word.
+  // It always knows which one the map names, even after a crash.
   claim layout.is_sound(@sites)
   claim every at, sensor in @sensors { is_placed(sensor, at + 1, @sites) }
   claim every envelope: Envelope {
@@ -92,6 +93,7 @@ spec fn is_placed(sensor: Sensor, id: Int, sites: [Site]) -> Bool {
   0 <= id < sites.size
     and sensor.id == id
     and sensor.distance == sites[id].distance
+    and sensor.named_parent == sites[id].named_parent
     and if sensor.parent is some(parent) { is_closer_neighbor(parent.id, id, sites) } else { true }
 }
 
@@ -381,6 +383,9 @@ fn Marsh.deliver(edit self, envelope: Envelope) {
   proved require not is_down(envelope.receiver, @restart_at, @rain)
   claim identical(@base.saved, old @base.saved)
   claim identical(@base.roster, old @base.roster)
+
+  // Nothing is sent in reply, not even when a sensor moves.
+  claim never uses Network.send
 
   // A sensor is told the true time and sender, which is all that it judges a quiet parent by.
   claim before Sensor.receive(_, heard_at, heard_from, heard) {
