@@ -26,6 +26,16 @@ make_files() {
   }'
 }
 
+# Adds a parent column, in which each sensor names the sensor this many rows above it, if any.
+name_parents() {
+  awk -F, -v back="$1" '
+    NR == 1 { print $0 ",parent"; next }
+    NR > 2 { name[NR] = $1 }
+    { print $0 "," name[NR - back] }
+  ' map.csv > named.csv
+  mv named.csv map.csv
+}
+
 # Each total has to be the cells of the sensors that aren't named, each of which has a reading. Each
 # that is named has to get one reason, in order, which is "no reading" just if its cell is empty.
 audit() {
@@ -67,6 +77,10 @@ make_files 40 5 120 1000
 audit --loss 55 --repeat 40 --late 15 --crash 20 --downtime 120
 for text in ': no reading' ': down' ': cut off' ': base down' ': late'; do expect_text "$text"; done
 
+# The same storm, with each sensor naming the next one up its column.
+name_parents 5
+audit --loss 55 --repeat 40 --late 15 --crash 20 --downtime 120
+
 # Every gauge that has a reading is counted in a wide marsh, a long line and a crowd on one spot.
 make_files 3000 55 120 1
 audit --crash 0 --deadline 2000
@@ -79,6 +93,12 @@ expect_text '900 of 1000 sensors'
 make_files 300 20 0 1
 audit --crash 0 --range 1
 expect_text '270 of 300 sensors'
+
+# A named route of 1,000 hops, where no shortest chain has over 250, gets through, given time.
+make_files 1000 1000 50 1
+name_parents 1
+audit --crash 0 --deadline 12000
+expect_text '900 of 1000 sensors'
 
 # Only the sensor on the base's own spot is in reach, in a marsh that's as wide as a map allows.
 make_files 10201 101 200000 1
