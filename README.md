@@ -65,8 +65,29 @@ Both files may have quotes, CRLF and a byte order mark. One that breaks these ru
 5. `base down`: the base was down.
 6. `late`: none of the above.
 
+## Naming parents
+To try routes of your own, give the map a fourth column, `parent`. Each cell is empty, or names another node in any row, which may be `base`.
+
+    $ cat routes.csv
+    name,x,y,parent
+    base,0,0,
+    pool,300,0,solar
+    reed,150,50,
+    solar,150,-50,base
+    $ tmp/main --map routes.csv --rounds 1 --loss 0 --late 0 --crash 0 --delay 1 --trace | grep picks
+      tick 1: sensor reed picks the base as its parent
+      tick 1: sensor solar picks the base as its parent
+      tick 2: sensor pool picks sensor reed as its parent
+      tick 2: sensor pool picks sensor solar as its parent
+
+A sensor moves to its named parent as soon as it receives that node's beacon of the current round. Until then, whenever the named one goes quiet, or if its cell is empty, it picks as usual.
+
+The map is refused, with exit code 2 and `FILE:LINE`, if a cell names no other node on the map, names one that's out of radio range, or is filled in on the base's row. A parent always has to be closer to the base station than its sensor. One that isn't is never taken: the run goes on as if the cell were empty, with a warning on standard error.
+
+Chains, the reasons for `--why` and the default deadline ignore the column, so a long named route may need a higher `--deadline`.
+
 ## The rules that the nodes follow
-- **Parents** (src/sensor.stet). Every 5 ticks, the base station and each sensor that has a parent send a beacon. A sensor takes the first closer neighbor that it hears, and gives it up after 35 ticks of silence.
+- **Parents** (src/sensor.stet). Every 5 ticks, the base station and each sensor that has a parent send a beacon. A sensor takes the first closer neighbor that it hears, and gives it up after 35 ticks of silence. It only leaves a parent sooner for the one that the map names.
 - **Sums** (src/sums.stet, src/inbox.stet). A sum has a round, a set of contributors and one total. A node holds each child's latest sum apart. Every 5 ticks a sensor adds them to its reading, if it has one, fullest first, leaves out any that overlap, and sends its parent the result. It forgets a child that goes quiet, so a reading that has moved leaves its old path.
 - **Roll calls** (src/base.stet). When its total has stopped growing for 15 ticks, the base station saves it, and the beacons spread the word of who's in it. Nodes drop the sums that contain those sensors, so whoever was left out by an overlap arrives in a new sum.
 - **The deadline.** The base station reports its fullest total, and names the rest of the roster as missing.
@@ -79,6 +100,7 @@ These hold for any readings, losses, delays, repeats and crashes, and for any ma
 - **Reasons (9).** Each missing sensor gets exactly one, in the report's order, and it's the first that's true (`reasons.explain`). A node counts as having been down just if it was off, was still in an earlier outage, or crashed in that round. The search for chains finds one just when there is one, and finds the shortest (src/chains.stet).
 - **Sums that arrive.** The base station never holds a sum that it could add to its total. It adds each sum of this round that it receives, unless that overlaps the total, or it holds one that the same child sent no earlier (`Base`, `Base.receive`).
 - **Parents (5).** A sensor's parent is its neighbor, and is closer to the base station on the map. Each sum is sent to its sender's parent of that moment. No sensor ends a tick with a parent that has gone quiet (`Marsh.step`), and one with no parent takes the next closer node whose beacon it receives in that round (`Sensor.receive`).
+- **Named parents (10).** A sensor that receives its named parent's beacon of this round takes it, if it's closer. No message moves a sensor from one parent to any but the named one, or changes when it next sends (`Sensor.receive`), and nothing is sent in reply to one (`Marsh.deliver`). Each sensor always knows the parent that was read for it, even after a crash. Reading the column is only tested, apart from the check of one cell against the names and positions that were read (`ParentCell.find_parent`).
 - **The map (5).** Sensors compare by their true straight-line distances, and a node's neighbors are exactly the nodes in radio range. On your own map the base station is closer than any sensor, and on a made-up one every sensor has a closer neighbor (src/layout.stet).
 - **Roll calls (6).** If any sensor receives word that someone is counted in this round, that reading is in the round's total, whoever crashes afterward. A sensor never follows another round's roll call. Until it's told that it's counted, a sensor that has a reading and a parent includes its own reading whenever it's due to send, and only sending makes it due later (`Sensor.tick`, `Sensor.receive`).
 - **Crashes.** A node that's down, by a crash or by its cell, receives and sends nothing. A sensor that's down has no parent, no child's sum and no roll call, and the base station has only what it saved. A crash takes a node that isn't already in an outage down for just the time that was drawn for it, which is at most `--downtime`, and nothing shortens or lengthens that outage, not even a `down` cell (`Marsh.crash`, `make_crashes`).
@@ -87,9 +109,9 @@ These hold for any readings, losses, delays, repeats and crashes, and for any ma
 Each round's `Report` is proved to be printed, once and in order, as the line that `report_line` makes of it (src/main.stet). With `--why`, its reasons are proved to follow it. Those lines' words, names and numbers are only tested. The proofs take the model in NOTES.md as given: no message is forged or corrupted, a gauge reads the same after a restart, and what the base station has saved survives.
 
 ## What's only tested
-- That readings get through at all (7), and so that a lost parent's replacement ever offers itself. An empty total that names everyone as missing would meet the proofs. On generated maps, once a generated storm settles, only the sensors that are dead, off, cut off or without a reading are missing at a generous deadline. Who's counted doesn't depend on the readings, even if they're all 0.
-- That `--why` changes no total (9).
-- Reading the files: their rows, names, positions, amounts and labels, which files are refused, and what a refusal says.
+- That readings get through at all (7), and so that a lost parent's replacement ever offers itself. An empty total that names everyone as missing would meet the proofs. On generated maps, with named parents and without, once a generated storm settles, only the sensors that are dead, off, cut off or without a reading are missing at a generous deadline. Who's counted doesn't depend on the readings, even if they're all 0.
+- That `--why` changes no total (9), and that an empty `parent` column changes no output (11).
+- Reading the files: their rows, names, positions, parents, amounts and labels, which files are refused, and what a refusal or a warning says.
 - That the base station's total shrinks only when it crashes, and that of two sums that overlap, a node tries the fuller first.
 - That messages are really lost, repeated and delayed, and that nodes really crash, as often as asked, and that delays and downtimes cover their whole ranges.
 - That the made-up readings differ enough to show a wrong total.

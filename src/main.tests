@@ -533,3 +533,17 @@ test "a named parent that's no closer gets a warning, and otherwise changes noth
     expect run_on(looped, "") == refused("rain.csv: the file is empty")
   })
 }
+
+test "the README's example of named parents is true" with scenarios {
+  map = "name,x,y,parent\nbase,0,0,\npool,300,0,solar\nreed,150,50,\nsolar,150,-50,base\n"
+  with_tool(() => {
+    write_file("routes.csv", map)
+    trace = run_command("--map routes.csv --rounds 1 {no_faults} --delay 1 --trace").stdout
+    expect trace.lines().filter(line => line.contains("picks")) == [
+      "  tick 1: sensor reed picks the base as its parent",
+      "  tick 1: sensor solar picks the base as its parent",
+      "  tick 2: sensor pool picks sensor reed as its parent",
+      "  tick 2: sensor pool picks sensor solar as its parent",
+    ]
+  })
+}
