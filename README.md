@@ -94,13 +94,15 @@ Chains, the reasons for `--why` and the default deadline ignore the column, so a
 
 ## What's proved
 These hold for any readings, losses, delays, repeats and crashes, and for any map on which neighbors hear each other and the base station is at distance 0. Every map that the command makes up or accepts is proved to be one. The numbers are those of the rules in NOTES.md, and the claims are on `Marsh` and `Marsh.run_round`, which cover the nodes and the network together, unless another place is named.
+
+The proofs start from the map and the readings that the simulation holds. That those are the ones in your files, with each reading and named parent given to the right sensor, is only tested.
 - **Totals (1 to 3).** Two sums are added exactly when they're of the same round and share no sensor (`Sum.merge`). Each round's total is exactly that round's readings of the sensors that it claims, each counted once.
 - **The missing (4).** Each sensor on the roster is either claimed or named as missing, never both, and nobody else is either.
-- **Gauges with no reading (8).** One that's empty or `down` is named as missing, and is never counted. Just an empty cell is read as empty, and just `down` as down, and each sensor gets the cell under its own name (src/readings_file.stet).
-- **Reasons (9).** Each missing sensor gets exactly one, in the report's order, and it's the first that's true (`reasons.explain`). A node counts as having been down just if it was off, was still in an earlier outage, or crashed in that round. The search for chains finds one just when there is one, and finds the shortest (src/chains.stet).
-- **Sums that arrive.** The base station never holds a sum that it could add to its total. It adds each sum of this round that it receives, unless that overlaps the total, or it holds one that the same child sent no earlier (`Base`, `Base.receive`).
+- **Gauges with no reading (8).** One that's empty or `down` is named as missing, and is never counted. Only an empty cell is read as empty, and only `down` as down (`parse_gauge`).
+- **Reasons (9).** Each missing sensor gets exactly one, in the report's order, and it's the first that's true (`reasons.explain`). A node counts as having been down exactly when it was off, was still in an earlier outage, or crashed in that round. The search for chains finds the shortest, or none if there is none (src/chains.stet).
+- **Sums that arrive.** The base station never holds a sum that it could add to its total. It adds each sum of this round that it receives, unless that overlaps the total, or it already holds that sum or a newer one from the same child (`Base`, `Base.receive`). A reading is only sure to stay in once a roll call has counted it. Until then, a crash or a fuller total can leave it out again.
 - **Parents (5).** A sensor's parent is its neighbor, and is closer to the base station on the map. Each sum is sent to its sender's parent of that moment. No sensor ends a tick with a parent that has gone quiet (`Marsh.step`), and one with no parent takes the next closer node whose beacon it receives in that round (`Sensor.receive`).
-- **Named parents (10).** A sensor that receives its named parent's beacon of this round takes it, if it's closer. No message moves a sensor from one parent to any but the named one, or changes when it next sends (`Sensor.receive`), and nothing is sent in reply to one (`Marsh.deliver`). Each sensor always knows the parent that was read for it, even after a crash. Reading the column is only tested, apart from the check of one cell against the names and positions that were read (`ParentCell.find_parent`).
+- **Named parents (10).** A sensor takes its named parent, if that's closer, on receiving its beacon of this round. No other offer draws a sensor away from the parent that it has. A move sends no message, and doesn't change when the sensor next sends (`Sensor.receive`, `Marsh.deliver`). A sensor still knows its named parent after a crash.
 - **The map (5).** Sensors compare by their true straight-line distances, and a node's neighbors are exactly the nodes in radio range. On your own map the base station is closer than any sensor, and on a made-up one every sensor has a closer neighbor (src/layout.stet).
 - **Roll calls (6).** If any sensor receives word that someone is counted in this round, that reading is in the round's total, whoever crashes afterward. A sensor never follows another round's roll call. Until it's told that it's counted, a sensor that has a reading and a parent includes its own reading whenever it's due to send, and only sending makes it due later (`Sensor.tick`, `Sensor.receive`).
 - **Crashes.** A node that's down, by a crash or by its cell, receives and sends nothing. A sensor that's down has no parent, no child's sum and no roll call, and the base station has only what it saved. A crash takes a node that isn't already in an outage down for just the time that was drawn for it, which is at most `--downtime`, and nothing shortens or lengthens that outage, not even a `down` cell (`Marsh.crash`, `make_crashes`).
@@ -111,8 +113,10 @@ Each round's `Report` is proved to be printed, once and in order, as the line th
 ## What's only tested
 - That readings get through at all (7), and so that a lost parent's replacement ever offers itself. An empty total that names everyone as missing would meet the proofs. On generated maps, with named parents and without, once a generated storm settles, only the sensors that are dead, off, cut off or without a reading are missing at a generous deadline. Who's counted doesn't depend on the readings, even if they're all 0.
 - That `--why` changes no total (9), and that an empty `parent` column changes no output (11).
-- Reading the files: their rows, names, positions, parents, amounts and labels, which files are refused, and what a refusal or a warning says.
-- That the base station's total shrinks only when it crashes, and that of two sums that overlap, a node tries the fuller first.
+- Reading the files: their rows, names, positions, parents, amounts and labels, which sensor gets which cell, which files are refused, and what a refusal or a warning says.
+- That the simulation keeps the map that it's given, with its named parents.
+- The nodes' timing: the 5, 15 and 35 ticks above.
+- That the number of sensors in the base station's total falls only when it crashes, and that of two sums that overlap, a node tries the fuller first.
 - That messages are really lost, repeated and delayed, and that nodes really crash, as often as asked, and that delays and downtimes cover their whole ranges.
 - That the made-up readings differ enough to show a wrong total.
 - The options' defaults and ranges, `--seed`, the trace, and the printed text, including the examples above. test/audit.sh checks the built program's totals and missing sensors against the readings that it prints, and test/own_marsh.sh checks them against large files.
