@@ -36,3 +36,22 @@ These aren't counted as bugs, but each could mislead a user.
 - About 70 odd files and command lines: quotes, blank lines, lone CRs, files cut short, repeated headers, huge numbers, loops of named parents, links and pipes.
 - Size: 20,000 made-up sensors (46 s), and maps of 100,000 far apart (48 s), a grid of 10,000 (11 s), a line of 2,000 (13 s) and 1,000 all in range (4 s). Ten years of daily rounds on 49 sensors took 9 s.
 - Three slips in a scratch copy, which `stet prove` passed, though the tests then failed: `Marsh.new` drops every named parent, `readings_file.parse` reverses each row's gauges, and a parent goes quiet after 35,000 ticks. README.md called the first two impossible by proof, and didn't say that the 35 ticks are only tested.
+
+## 2027-01-06, a second look, at 20897bf
+No new bug was found. The one above, with the unclosed quote, is still there.
+
+### For the owner to decide
+These follow the rules as they're written, but each could mislead a user.
+1. **If the sensors' names are numbers, a repeated header is totaled as rain, with no warning.** Take the map rows `base,0,0`, `101,100,0` and `102,0,100`, and join two readings files with `cat`, so that `day,101,102` comes again in the middle. With `--crash 0`, that row gives `round day: 203.0 mm from 2 of 2 sensors, complete`, and the exit code is 0. It's a valid row by README.md. With a name such as `reed`, the same slip is refused.
+2. **The trace says "won't add" of a sum that the node does take,** in place of the smaller one that it overlaps. Take the map rows `base,0,0,`, `mast,90,0,`, `sedge,190,0,mast` and `pool,380,0,`, with `--rounds 1 --loss 0 --repeat 0 --late 0 --crash 0 --delay 1 --trace`. At `--deadline 12`, pool is missing. At 13 the round is complete, yet the only new event is `the base won't add sensor mast's sum of [mast sedge pool] to one that it overlaps`. That's literally true, and the ticket's cases expect such lines, but it reads as if that sum were left out.
+3. **Raising `--deadline` also hides crashes,** since `--crash` is a chance for each round, however long, and a crash after everyone is counted costs that round nothing. On README.md's first map, `--rounds 1000 --loss 0 --late 0` gives 549 complete rounds, though no sensor is ever `late`. With `--deadline 1600` it gives 1,000. So a named route that's given a higher deadline, as README.md advises, looks sturdier than one that isn't.
+4. **A crash of the base station well into a round can lose all of it,** as NOTES.md allows. With `--sensors 100 --rounds 1 --seed 71`, it crashes at tick 110 of 320 having saved nothing, and the round is `0.0 mm from 0 of 100 sensors`.
+5. **On a map, memory also grows with the pairs of nodes in range.** README.md says that only of time, and gives about 100 MB for 10,000 sensors. That's right for a made-up marsh, but 2,000 sensors that are all in range took 450 MB, and 5,000 took 2.4 GB and 51 s for a round.
+
+### What was tried
+- Old builds against this one, byte for byte with `--trace`, under varied faults: 500 made-up marshes against 3b5c2f4, and 500 maps, with an empty `parent` column and without one, against 1a3708c. Nothing differed (rule 11).
+- The default deadline, with no loss, late messages or crashes: 400 maps of up to 300 sensors, and 400 of up to 200 whose named routes are shortest chains. Everyone with a chain was counted.
+- Rule 7, on 600 maps with random named parents, at `--deadline 10000`: with no faults, long delays, 50% loss, many late repeats, or every node crashing. Everyone with a chain was counted.
+- 1,000 traces of six rounds, for events that contradict each other: a node that acts while it's down, an outage that's too long, a parent given up too soon, or a roll call that shrinks or exceeds the report. There were none, and the shares of lost, repeated and late messages fit the options.
+- About 50 odd files and command lines: extreme seeds, delays and downtimes, `-` as a file, odd file names, the two files swapped, numbers such as `1_0` and `0x10`, and line numbers after blank lines or a header that spans lines. A full output device gives a message and exit code 101.
+- Long runs: 300,000 rounds of 3 sensors (11 s, 14 MB), a year of daily rounds on 300 sensors all in range (32 s), and two rounds of 1,000,000 ticks (6 s).
