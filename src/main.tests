@@ -547,3 +547,29 @@ test "the README's example of named parents is true" with scenarios {
     ]
   })
 }
+
+const numbered_map = "name,x,y\nbase,0,0\n101,100,0\n102,0,100\n"
+
+test "a repeated header is refused, and isn't totaled as rain" with scenarios {
+  (rain, line) = each(
+    ("day,101,102\nMon,1,2\nday,101,102\nTue,3,4\n", 3),
+    ("\u{feff}day,101,102\r\nMon,1,2\r\n\r\n\"day\",\"102\",\"101\"\r\nTue,3,4\r\n", 4),
+  )
+
+  with_tool(() => {
+    expect run_on(numbered_map, rain, no_faults)
+      == refused("rain.csv:{line}: the row repeats the header")
+  })
+}
+
+test "a row that's only partly like the header is a round" with scenarios {
+  rain = "day,101,102\nTue,101,102\nday,1,2\nday,101,101\n3 März\tfrüh,0.5,\n"
+  with_tool(() => {
+    expect run_on(numbered_map, rain, no_faults) == printed([
+      "round Tue: 203.0 mm from 2 of 2 sensors, complete",
+      "round day: 3.0 mm from 2 of 2 sensors, complete",
+      "round day: 202.0 mm from 2 of 2 sensors, complete",
+      "round 3 März\tfrüh: 0.5 mm from 1 of 2 sensors, missing 102",
+    ])
+  })
+}
