@@ -14,6 +14,14 @@ pub fn parse(contents: [u8], roster: [Text]) -> List<Round> {
     last find_columns(_, names) returned found and names == roster and used == found
   }
 
+  // No round is made of the header's first cell, followed by the sensors' names in any order.
+  claim before parse_round(row, _) {
+    last find_columns(header, _) returned _
+      and not (row.cells().first() == header.cells().first()
+        and row.cells().size > 0
+        and is_permutation(row.cells()[1..], roster))
+  }
+
   var rows = Sheet(contents)
   columns = find_columns(rows, roster)
 

@@ -49,3 +49,30 @@ test refusal {
   "date,reed,pool\n\"Mon\nday\",1,2" => (2, "the label holds a line break")
   "date,reed,pool\n\"Mon\rday\",1,2" => (2, "the label holds a line break")
 }
+
+// These names are also readings, so only the rule itself can keep a header from being a round.
+const numbered: List<Text> = ["1", "2", "3"]
+const every_order: List<Text> = ["1,2,3", "1,3,2", "2,1,3", "2,3,1", "3,1,2", "3,2,1"]
+
+test "of all the rows that are like the header, just those that repeat it are refused" {
+  corner = each("day", "2")
+  header = "{corner},{each(every_order)}"
+  label = each("day", "Day", "day ", "2")
+  cells = ["1", "2", "3", "02", "4", ""]
+  for first in cells {
+    for second in cells {
+      for third in cells {
+        rest = "{first},{second},{third}"
+        contents = "{header}\nMon,4,5,6\n{label},{rest}\n"
+        if label == corner and every_order.has(rest) {
+          expect parse(contents, numbered) fails Flaw {
+            line: 3,
+            problem: "the row repeats the header",
+          }
+        } else {
+          expect parse(contents, numbered).map(round => round.label) == ["Mon", label]
+        }
+      }
+    }
+  }
+}
