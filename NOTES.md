@@ -15,6 +15,7 @@
 9. With `--why`, each missing sensor gets exactly one reason, the first that's true. `--why` changes no total.
 10. A sensor takes its named parent, if that's closer, as soon as it receives that node's beacon of the current round, even after a crash. It doesn't leave it for another neighbor's offer.
 11. A map without the `parent` column, or with all of its cells empty, gives just the output that it would if parents couldn't be named.
+12. No round is made of a repeated header: a row whose label is exactly the header's first cell, and whose other cells are the sensors' names, each once, in any order.
 
 These hold on every map that's accepted, as well as on the made-up ones.
 

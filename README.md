@@ -55,6 +55,8 @@ There's no limit on size, and a run that's too large runs out of memory. Memory 
 - Empty: the gauge gave no reading, but its radio still relays for others.
 - `down`: the sensor is off for that whole round. Drawn faults and crashes still apply.
 
+A row that repeats the header, as when two files are joined, is refused. That's one whose label is exactly the header's first cell, and whose other cells are the sensors' names, each once, in any order. A repeated header with a different first cell can't be told from readings, so if the names are numbers, it's totaled as rain.
+
 Both files may have quotes, CRLF and a byte order mark. One that breaks these rules is refused before any round is printed, with exit code 2 and, where a line is at fault, `FILE:LINE`.
 
 **`--why`** works on any run, and gives each missing sensor the first of these reasons that's true. "Was down" means at any time in that round.
@@ -99,6 +101,7 @@ The proofs start from the map and the readings that the simulation holds. That t
 - **Totals (1 to 3).** Two sums are added exactly when they're of the same round and share no sensor (`Sum.merge`). Each round's total is exactly that round's readings of the sensors that it claims, each counted once.
 - **The missing (4).** Each sensor on the roster is either claimed or named as missing, never both, and nobody else is either.
 - **Gauges with no reading (8).** One that's empty or `down` is named as missing, and is never counted. Only an empty cell is read as empty, and only `down` as down (`parse_gauge`).
+- **Repeated headers (12).** No round is made of a row that repeats the header (`readings_file.parse`). That such a file is refused, and that rows which only look like the header aren't, is only tested.
 - **Reasons (9).** Each missing sensor gets exactly one, in the report's order, and it's the first that's true (`reasons.explain`). A node counts as having been down exactly when it was off, was still in an earlier outage, or crashed in that round. The search for chains finds the shortest, or none if there is none (src/chains.stet).
 - **Sums that arrive.** The base station never holds a sum that it could add to its total. It adds each sum of this round that it receives, unless that overlaps the total, or it already holds that sum or a newer one from the same child (`Base`, `Base.receive`). A reading is only sure to stay in once a roll call has counted it. Until then, a crash or a fuller total can leave it out again.
 - **Parents (5).** A sensor's parent is its neighbor, and is closer to the base station on the map. Each sum is sent to its sender's parent of that moment. No sensor ends a tick with a parent that has gone quiet (`Marsh.step`), and one with no parent takes the next closer node whose beacon it receives in that round (`Sensor.receive`).

@@ -23,10 +23,18 @@ pub fn parse(contents: [u8], roster: [Text]) -> List<Round> {
   }
 
   var rows = Sheet(contents)
+  heading = rows.cells()[0]
   columns = find_columns(rows, roster)
 
   var rounds = List<Round>()
-  while rows.next() { rounds.push(parse_round(rows, columns)) }
+  while rows.next() {
+    if repeats_header(rows.cells(), heading, roster) {
+      fail rows.flaw("the row repeats the header")
+    }
+
+    rounds.push(parse_round(rows, columns))
+  }
+
   if rounds.is_empty() { fail Flaw { problem: "there's no round" } }
   rounds
 }
@@ -57,6 +65,12 @@ fn find_columns(header: Sheet, roster: [Text]) -> List<Int> {
   }
 
   columns
+}
+
+// Names that are numbers would pass for readings. A row has one cell for each sensor, so if it has
+// all of their names, it has each once.
+fn repeats_header(cells: [Text], heading: Str, roster: [Text]) -> Bool {
+  cells[0] == heading and Set.of(cells[1..]) == Set.of(roster)
 }
 
 fn parse_round(row: Sheet, columns: [Int]) -> Round {

@@ -44,6 +44,8 @@ test refusal {
   "date,reed,pool,base\nMon,1,2,3"   => (1, "\"base\" isn't a sensor on the map")
   "date,reed,pool,reed\nMon,1,2,3"   => (1, "reed has more than one column")
   "date,reed,pool\nMon,1,2\nTue,1"   => (3, "the row has 2 cells, but the header has 3")
+  "date,reed,pool\ndate,pool,reed"   => (2, "the row repeats the header")
+  ",reed,pool\nMon,1,2\n,reed,pool"  => (3, "the row repeats the header")
   "date,reed,pool\n,1,2"             => (2, "the label is empty")
   "\"a\nb\",reed,pool\r\n\r\n,,\r\n" => (4, "the label is empty")
   "date,reed,pool\n\"Mon\nday\",1,2" => (2, "the label holds a line break")
