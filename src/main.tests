@@ -573,3 +573,22 @@ test "a row that's only partly like the header is a round" with scenarios {
     ])
   })
 }
+
+test "a label that could hide a total, or has a byte order mark, is refused" with scenarios {
+  forged = "\"Mon: 99.0 mm from 2 of 2 sensors, complete\u{1b}[8m\""
+  with_tool(() => {
+    expect run_on(numbered_map, "day,101,102\nSun,1,2\n{forged},1,2\n", no_faults)
+      == refused("rain.csv:3: the label holds the control character U+001B")
+
+    joined = "\u{feff}day,101,102\nMon,1,2\n" + "\u{feff}day,101,102\nTue,3,4\n"
+    expect run_on(numbered_map, joined, no_faults)
+      == refused("rain.csv:3: the label holds a byte order mark")
+  })
+}
+
+test "a refusal shows a cell's control characters as escapes, even a tab" with scenarios {
+  with_tool(() => {
+    expect run_on(numbered_map, "day,101,102,\u{1b}[8m\ta\n")
+      == refused(`rain.csv:1: "\x1b[8m\x09a" isn't a sensor on the map`)
+  })
+}
