@@ -4,6 +4,7 @@ import random
 import system
 import ./base { Report }
 import ./chains
+import ./labels { Label }
 import ./layout { Site }
 import ./map_file
 import ./network { Faults, Percent, Ticks }
@@ -148,7 +149,7 @@ fn print_trace(gauges: [Gauge], outcome: Outcome, roster: [Text]) {
   Console.print(output.traffic_line(outcome.traffic))
 }
 
-fn print_report(label: Str, report: Report, roster: [Text]) {
+fn print_report(label: Label, report: Report, roster: [Text]) {
   claim io.printed() == "{output.report_line(label, report, roster)}\n".bytes
 
   Console.print(output.report_line(label, report, roster))

@@ -592,3 +592,31 @@ test "a refusal shows a cell's control characters as escapes, even a tab" with s
       == refused(`rain.csv:1: "\x1b[8m\x09a" isn't a sensor on the map`)
   })
 }
+
+fn is_control(c: Char) -> Bool { Int(c) <= 0x1f or 0x7f <= Int(c) <= 0x9f }
+
+test "whichever cell has control characters, its refusal prints none of them" with scenarios {
+  controls = List.filled_by(0x100, code => Char(u8(code))).filter(is_control)
+  cell = "\"a{controls.map(c => "{c}").join("")}\""
+
+  // The cell takes the place of the *.
+  map = "name,x,y,parent\nbase,0,0,\n"
+  (map_text, rain) = each(
+    ("name,x,y,*\n", ""),
+    ("{map}*,1,1,\n", ""),
+    ("{map}a,*,1,\n", ""),
+    ("{map}a,1,*,\n", ""),
+    ("{map}a,1,1,*\n", ""),
+    ("{map}a,1,1,\n", "day,*\n"),
+    ("{map}a,1,1,\n", "day,a,*\n"),
+    ("{map}a,1,1,\n", "*,a\n*,a\n"),
+    ("{map}a,1,1,\n", "day,a\n*,1\n"),
+    ("{map}a,1,1,\n", "day,a\nMon,*\n"),
+  )
+
+  with_tool(() => {
+    refusal = run_on(map_text.replace("*", cell), rain.replace("*", cell))
+    expect refusal.exit_code == 2 and refusal.stdout.is_empty()
+    expect refusal.stderr.char_list().filter(is_control) == ['\n']
+  })
+}

@@ -1,12 +1,13 @@
 // The words that the command prints. A `roster` has the sensors' names, starting with sensor 1's.
 import bitset { BitSet }
 import ./base { Report }
+import ./labels { Label }
 import ./network { Traffic }
 import ./rainfall { Gauge, NodeId, base_id }
 import ./reasons { Absence }
 import ./simulation { Event, Happening }
 
-pub fn report_line(label: Str, report: Report, roster: [Text]) -> Text {
+pub fn report_line(label: Label, report: Report, roster: [Text]) -> Text {
   counted = report.sum.count()
   size = counted + report.missing.count()
   share = "{counted} of {size} {if size == 1 { "sensor" } else { "sensors" }}"

@@ -1,4 +1,5 @@
 // Reads the file that --readings names.
+import ./labels { Label }
 import ./rainfall { Gauge, Reading }
 import ./sheet { Flaw, Sheet }
 
@@ -6,7 +7,7 @@ import ./sheet { Flaw, Sheet }
 const max_reading = 999_999
 
 // The gauges are in the roster's order.
-pub data Round { label: Text, gauges: List<Gauge> }
+pub data Round { label: Label, gauges: List<Gauge> }
 
 pub fn parse(contents: [u8], roster: [Text]) -> List<Round> {
   // Each row is read by the columns that were found for this roster.

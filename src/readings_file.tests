@@ -78,3 +78,17 @@ test "of all the rows that are like the header, just those that repeat it are re
     }
   }
 }
+
+test "a label is kept as it is, unless it holds a control character or a byte order mark" {
+  (before, after) = each(("", ""), ("März", ""), ("", "3"), ("a\t", "b"))
+  for code in 0..=0x1_00ff {
+    c = Char.of(u32(code)) else continue
+    label = "{before}{c}{after}"
+    contents = "date,reed,pool\n\"{label.replace("\"", "\"\"")}\",1,2\n"
+    if (code <= 0x1f and code != 9) or 0x7f <= code <= 0x9f or code == 0xfeff {
+      expect refusal(contents).0 == 2
+    } else {
+      expect parse(contents, reed_and_pool).map(round => round.label) == [label]
+    }
+  }
+}
