@@ -16,6 +16,7 @@
 10. A sensor takes its named parent, if that's closer, as soon as it receives that node's beacon of the current round, even after a crash. It doesn't leave it for another neighbor's offer.
 11. A map without the `parent` column, or with all of its cells empty, gives just the output that it would if parents couldn't be named.
 12. No round is made of a repeated header: a row whose label is exactly the header's first cell, and whose other cells are the sensors' names, each once, in any order.
+13. No label that's printed holds a control character other than a tab, and no refusal prints a file's control characters raw, not even a tab.
 
 These hold on every map that's accepted, as well as on the made-up ones.
 
@@ -34,7 +35,8 @@ These hold on every map that's accepted, as well as on the made-up ones.
 - Readings are whole tenths of a millimeter. A gauge that reads 0 is counted, not missing.
 - The trace counts ticks from the start of the run. It gives an earlier round by its number, counted from 1, since labels may repeat.
 - In both files, blank lines are skipped, spaces are part of a cell, and case matters, so `Base` is a sensor and `Down` is refused. They have to be UTF-8.
-- A position is digits, with an optional sign. A reading is digits, with an optional point and one more digit, so `.5`, `5.` and `+5` are refused. A line break in a label means a CR or an LF.
+- A position is digits, with an optional sign. A reading is digits, with an optional point and one more digit, so `.5`, `5.` and `+5` are refused.
+- The header's first cell isn't a label, and is never printed, so it may hold anything. A label may hold direction marks and other invisible characters that README.md doesn't rule out, and they're printed as they are.
 - A move to a named parent sends no extra message, and doesn't change when the sensor next sends.
 - A refusal gives the first fault that's found. A map's `parent` cells are checked last, in the file's order. For a row that spans lines, it gives the line on which the row starts.
 - An incomplete total is a normal result, and exits with 0. A bad option or file exits with 2, before any round is printed.

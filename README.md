@@ -50,14 +50,14 @@ There's no limit on size, and a run that's too large runs out of memory. Memory 
 
 **`--map FILE`** takes the place of `--sensors`. The row named `base` is the base station, and the others are the roster, in the order in which the output lists them. Names are unique, and made of ASCII letters, digits, `-` and `_`. Positions are whole meters, from -10000000 to 10000000. Nodes hear each other when they're at most `--range METERS` apart (1 to 100000, and 200 by default). A *chain* leads from a sensor to the base, each hop to a strictly closer neighbor, and a sensor that has none stays on the roster. The default deadline is 100 ticks, plus 20 for each hop in the longest of the sensors' shortest chains.
 
-**`--readings FILE`** needs a map, and takes the place of `--rounds`. Its header has any first cell, and then each sensor's name once, in any order. Each row is a round, and starts with a label, which can't be empty or hold a line break. Each other cell is one of these:
+**`--readings FILE`** needs a map, and takes the place of `--rounds`. Its header has any first cell, and then each sensor's name once, in any order. Each row is a round, and starts with a label, which can't be empty, or hold a byte order mark or any control character but a tab (U+0000 to U+001F, and U+007F to U+009F). Each other cell is one of these:
 - Millimeters, from 0 to 99999.9, with at most one decimal.
 - Empty: the gauge gave no reading, but its radio still relays for others.
 - `down`: the sensor is off for that whole round. Drawn faults and crashes still apply.
 
 A row that repeats the header, as when two files are joined, is refused. That's one whose label is exactly the header's first cell, and whose other cells are the sensors' names, each once, in any order. A repeated header with a different first cell can't be told from readings, so if the names are numbers, it's totaled as rain.
 
-Both files may have quotes, CRLF and a byte order mark. One that breaks these rules is refused before any round is printed, with exit code 2 and, where a line is at fault, `FILE:LINE`.
+Both files may have quotes and CRLF, and may start with a byte order mark. One that breaks these rules is refused before any round is printed, with exit code 2 and, where a line is at fault, `FILE:LINE`. A refusal shows a cell's control characters as escapes, such as `\x1b`.
 
 **`--why`** works on any run, and gives each missing sensor the first of these reasons that's true. "Was down" means at any time in that round.
 1. `no reading`: its cell is empty.
@@ -116,7 +116,7 @@ Each round's `Report` is proved to be printed, once and in order, as the line th
 ## What's only tested
 - That readings get through at all (7), and so that a lost parent's replacement ever offers itself. An empty total that names everyone as missing would meet the proofs. On generated maps, with named parents and without, once a generated storm settles, only the sensors that are dead, off, cut off or without a reading are missing at a generous deadline. Who's counted doesn't depend on the readings, even if they're all 0.
 - That `--why` changes no total (9), and that an empty `parent` column changes no output (11).
-- Reading the files: their rows, names, positions, parents, amounts and labels, which sensor gets which cell, which files are refused, and what a refusal or a warning says.
+- Reading the files: their rows, names, positions, parents, amounts and labels, which sensor gets which cell, which files are refused, and what a refusal or a warning says, including that it has no raw control character (13).
 - That the simulation keeps the map that it's given, with its named parents.
 - The nodes' timing: the 5, 15 and 35 ticks above.
 - That the number of sensors in the base station's total falls only when it crashes, and that of two sums that overlap, a node tries the fuller first.
@@ -124,4 +124,4 @@ Each round's `Report` is proved to be printed, once and in order, as the line th
 - That the made-up readings differ enough to show a wrong total.
 - The options' defaults and ranges, `--seed`, the trace, and the printed text, including the examples above. test/audit.sh checks the built program's totals and missing sensors against the readings that it prints, and test/own_marsh.sh checks them against large files.
 
-Overflow and indexes that the compiler couldn't prove safe are checked at run time, and so is that a round is given one gauge for each sensor.
+Overflow and indexes that the compiler couldn't prove safe are checked at run time, and so is that a round is given one gauge for each sensor. That a printed label holds no control character but a tab (13) is checked on every call, by the type `Label`.

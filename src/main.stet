@@ -67,7 +67,9 @@ type Refusal { message: Text }
 
 fn Refusal.of(file: cli.File, flaw: Flaw) -> Refusal {
   place = if flaw.line is some(line) { "{file.text()}:{line}" } else { "{file.text()}" }
-  Refusal { message: "{place}: {flaw.problem}" }
+
+  // The problem may quote a cell. Printing escapes every control character in it except a tab.
+  Refusal { message: "{place}: {flaw.problem.replace("\t", `\x09`)}" }
 }
 
 // The default is long enough for several roll calls to cross the marsh and be answered.

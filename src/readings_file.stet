@@ -82,10 +82,7 @@ fn parse_round(row: Sheet, columns: [Int]) -> Round {
     }
   }
 
-  label = row.cells()[0]
-  if label.is_empty() { fail row.flaw("the label is empty") }
-  if label.has('\n') or label.has('\r') { fail row.flaw("the label holds a line break") }
-
+  label = parse_label(row)
   gauges = columns.map(column => {
     cell = row.cells()[column]
     parse_gauge(cell) else fail row.flaw(
@@ -95,6 +92,22 @@ fn parse_round(row: Sheet, columns: [Int]) -> Round {
   })
 
   Round { label, gauges }
+}
+
+fn parse_label(row: Sheet) -> Label {
+  cell = row.cells()[0]
+  if cell.is_empty() { fail row.flaw("the label is empty") }
+  for c in cell.chars {
+    if not labels.is_allowed(c) { fail row.flaw("the label holds {describe(c)}") }
+  }
+
+  cell
+}
+
+table describe(forbidden: Char) -> Text {
+  '\n' or '\r' => "a line break"
+  '\u{feff}'   => "a byte order mark"
+  else         => "the control character U+{Int(forbidden).hex(4).upper_ascii()}"
 }
 
 fn parse_gauge(cell: Str) -> Gauge? {
