@@ -620,3 +620,30 @@ test "whichever cell has control characters, its refusal prints none of them" wi
     expect refusal.stderr.char_list().filter(is_control) == ['\n']
   })
 }
+
+test "a named parent that's closer but has no chain gets a warning" with scenarios {
+  map = "name,x,y,parent\nbase,0,0,\nreed,190,0,\nisle,100,200,\npool,240,100,isle\n"
+  with_tool(() => {
+    expect run_on(map, "day,reed,isle,pool\nMon,1,2,4\n", "{no_faults} --why") == CommandResult {
+      stdout: "round Mon: 5.0 mm from 2 of 3 sensors, missing isle\n  isle: out of reach\n",
+      stderr: "marsh: warning: sensor pool won't take sensor isle as its parent,"
+        + " since that has no chain to the base\n",
+    }
+  })
+}
+
+test "warnings come in the roster's order, whatever the faults and the down cells" with scenarios {
+  // Sensor b's named parent is no closer, and has no chain either. Sensor e's is only down.
+  map = "name,x,y,parent\n"
+    + "a,1000,0,b\nb,900,0,c\nbase,0,0,\nc,950,0,b\nd,100,0,base\ne,250,0,d\n"
+
+  with_tool(() => {
+    outcome = run_on(map, "day,a,b,c,d,e\nMon,1,2,3,down,5\n", "--loss 100 --crash 100")
+    expect outcome.exit_code == 0
+    expect outcome.stderr.lines().map(line => "{line.trim_prefix("marsh: warning: ")}") == [
+      "sensor a won't take sensor b as its parent, since that has no chain to the base",
+      "sensor b won't take sensor c as its parent, since that's no closer to the base",
+      "sensor c won't take sensor b as its parent, since that has no chain to the base",
+    ]
+  })
+}
