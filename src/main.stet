@@ -12,6 +12,7 @@ import ./output
 import ./rainfall { Gauge }
 import ./readings_file { Round }
 import ./reasons { Absence }
+import ./routes
 import ./scenario
 import ./sheet { Flaw }
 import ./simulation { Marsh, Outcome }
@@ -138,10 +139,8 @@ fn Options.round_count(self, record: [Round]?) -> Int {
 
 // Otherwise the run would pass for a trial of routes that were never taken.
 fn warn_of_unusable_parents(ground: Ground) {
-  for id, site in ground.sites {
-    if site.named_parent is some(named) and ground.sites[named].distance >= site.distance {
-      io.print_error("marsh: {output.unusable_parent_warning(id, named, ground.roster)}")
-    }
+  for unusable in routes.unusable_parents(ground.sites) {
+    io.print_error("marsh: {output.unusable_parent_warning(unusable, ground.roster)}")
   }
 }
 

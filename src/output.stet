@@ -5,6 +5,7 @@ import ./labels { Label }
 import ./network { Traffic }
 import ./rainfall { Gauge, NodeId, base_id }
 import ./reasons { Absence }
+import ./routes { UnusableParent }
 import ./simulation { Event, Happening }
 
 pub fn report_line(label: Label, report: Report, roster: [Text]) -> Text {
@@ -40,9 +41,10 @@ pub fn traffic_line(traffic: Traffic) -> Text {
   "  messages: {sent} sent, {lost} lost, {repeated} repeated, {late} late"
 }
 
-pub fn unusable_parent_warning(sensor: NodeId, parent: NodeId, roster: [Text]) -> Text {
+pub fn unusable_parent_warning(unusable: UnusableParent, roster: [Text]) -> Text {
+  UnusableParent { sensor, parent, obstacle } = unusable
   "warning: {name(sensor, roster)} won't take {name(parent, roster)} as its parent,"
-    + " since that's no closer to the base"
+    + " since {obstacle.words}"
 }
 
 fn describe(happening: Happening, roster: [Text]) -> Text {
