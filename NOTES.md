@@ -1,7 +1,7 @@
 # Notes
 
 ## Open questions
-- **May a sensor take a named parent that's no closer to the base station than it is?** Taken as no. The ticket for the `parent` column makes no exception, but SPEC.md and rule 5 say that a parent is closer, and two sensors that named each other would keep each other's readings from the base station (rule 7). Such a cell isn't among the ticket's refusals, so the map runs as if it were empty, with a warning on standard error. The alternatives are to refuse the map, or to allow detours and rule out loops some other way.
+None.
 
 ## Rules that must always hold
 1. No reading counts twice, even if it travels through both an old parent and a new one, as when its sensor moves to its named parent partway through a round.
@@ -17,6 +17,7 @@
 11. A map without the `parent` column, or with all of its cells empty, gives just the output that it would if parents couldn't be named.
 12. No round is made of a repeated header: a row whose label is exactly the header's first cell, and whose other cells are the sensors' names, each once, in any order.
 13. No label that's printed holds a control character other than a tab, and no refusal prints a file's control characters raw, not even a tab.
+14. A sensor gets a warning exactly when its named parent is no closer or has no chain. Such a parent is never taken, and the map still runs.
 
 These hold on every map that's accepted, as well as on the made-up ones.
 

@@ -84,7 +84,9 @@ To try routes of your own, give the map a fourth column, `parent`. Each cell is 
 
 A sensor moves to its named parent as soon as it receives that node's beacon of the current round. Until then, whenever the named one goes quiet, or if its cell is empty, it picks as usual.
 
-The map is refused, with exit code 2 and `FILE:LINE`, if a cell names no other node on the map, names one that's out of radio range, or is filled in on the base's row. A parent always has to be closer to the base station than its sensor. One that isn't is never taken: the run goes on as if the cell were empty, with a warning on standard error.
+The map is refused, with exit code 2 and `FILE:LINE`, if a cell names no other node on the map, names one that's out of radio range, or is filled in on the base's row. A parent always has to be closer to the base station than its sensor, and to have a chain. One that's no closer or has no chain is never taken: the run goes on as if the cell were empty. Before any round, each such sensor gets one warning on standard error, in the roster's order. If both are true, it says that the parent is no closer. Faults and `down` cells play no part.
+
+    marsh: warning: sensor pool won't take sensor isle as its parent, since that has no chain to the base
 
 Chains, the reasons for `--why` and the default deadline ignore the column, so a long named route may need a higher `--deadline`.
 
@@ -106,6 +108,7 @@ The proofs start from the map and the readings that the simulation holds. That t
 - **Sums that arrive.** The base station never holds a sum that it could add to its total. It adds each sum of this round that it receives, unless that overlaps the total, or it already holds that sum or a newer one from the same child (`Base`, `Base.receive`). A reading is only sure to stay in once a roll call has counted it. Until then, a crash or a fuller total can leave it out again.
 - **Parents (5).** A sensor's parent is its neighbor, and is closer to the base station on the map. Each sum is sent to its sender's parent of that moment. No sensor ends a tick with a parent that has gone quiet (`Marsh.step`), and one with no parent takes the next closer node whose beacon it receives in that round (`Sensor.receive`).
 - **Named parents (10).** A sensor takes its named parent, if that's closer, on receiving its beacon of this round. No other offer draws a sensor away from the parent that it has. A move sends no message, and doesn't change when the sensor next sends (`Sensor.receive`, `Marsh.deliver`). A sensor still knows its named parent after a crash.
+- **Warnings (14).** The list of sensors to warn has exactly those whose named parent is no closer or has no chain, each once and in the roster's order, with that parent and the right reason (`routes.unusable_parents`). Printing the list is only tested, and so is that these are just the sensors that never take their named parents in a round without faults.
 - **The map (5).** Sensors compare by their true straight-line distances, and a node's neighbors are exactly the nodes in radio range. On your own map the base station is closer than any sensor, and on a made-up one every sensor has a closer neighbor (src/layout.stet).
 - **Roll calls (6).** If any sensor receives word that someone is counted in this round, that reading is in the round's total, whoever crashes afterward. A sensor never follows another round's roll call. Until it's told that it's counted, a sensor that has a reading and a parent includes its own reading whenever it's due to send, and only sending makes it due later (`Sensor.tick`, `Sensor.receive`).
 - **Crashes.** A node that's down, by a crash or by its cell, receives and sends nothing. A sensor that's down has no parent, no child's sum and no roll call, and the base station has only what it saved. A crash takes a node that isn't already in an outage down for just the time that was drawn for it, which is at most `--downtime`, and nothing shortens or lengthens that outage, not even a `down` cell (`Marsh.crash`, `make_crashes`).

@@ -1,5 +1,6 @@
 // A chain leads from a sensor to the base station, each hop to a strictly closer neighbor. No node
-// knows of them: they set the default deadline, and explain who's missing.
+// knows of them: they set the default deadline, explain who's missing, and show which named
+// parents are of no use.
 import bitset { BitSet }
 import ./layout { Site, is_closer_neighbor }
 import ./rainfall { NodeId, base_id }

@@ -467,11 +467,12 @@ test "a named parent doesn't bring an island into reach" with scenarios {
   rain = "day,reed,isle,spit\nMon,1,2,4\n"
 
   with_tool(() => {
-    expect run_on(map, rain, "{no_faults} --why") == printed([
-      "round Mon: 1.0 mm from 1 of 3 sensors, missing isle spit",
-      "  isle: out of reach",
-      "  spit: out of reach",
-    ])
+    expect run_on(map, rain, "{no_faults} --why") == CommandResult {
+      stdout: "round Mon: 1.0 mm from 1 of 3 sensors, missing isle spit\n"
+        + "  isle: out of reach\n  spit: out of reach\n",
+      stderr: "marsh: warning: sensor spit won't take sensor isle as its parent,"
+        + " since that has no chain to the base\n",
+    }
   })
 }
 

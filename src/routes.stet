@@ -29,11 +29,21 @@ pub fn unusable_parents(sites: [Site]) -> List<UnusableParent> {
         == (sites[found.parent].distance >= sites[found.sensor].distance)
   }
 
+  hops = chains.shortest(sites, BitSet.new())
   var unusable = List<UnusableParent>()
   for sensor, site in sites {
+    // Each parent that's been looked up is on the map.
+    invariant every id in 0..sensor {
+      if sites[id].named_parent is some(named) { named < sites.size }
+    }
+
+    invariant every found in unusable { found.sensor < sensor and found.parent < sites.size }
+
     parent = site.named_parent else continue
     if sites[parent].distance >= site.distance {
       unusable.push(UnusableParent { sensor, parent, obstacle: :no_closer })
+    } else if hops[parent] is none {
+      unusable.push(UnusableParent { sensor, parent, obstacle: :no_chain })
     }
   }
 
