@@ -648,3 +648,16 @@ test "warnings come in the roster's order, whatever the faults and the down cell
     ]
   })
 }
+
+test "a missing closing quote is blamed on its own row, and not on the next quote" with scenarios {
+  with_tool(() => {
+    rain = "day,reed\n\"May 3, am,1\nMay 4,2\nMay 5,3\n\"May 6, am\",4\n"
+    expect run_on("name,x,y\nbase,0,0\nreed,100,0\n", rain, no_faults)
+      == refused("rain.csv:2: there's text after a cell's closing quote")
+
+    map = "name,x,y\r\nbase,0,0\r\n\r\n\"reed,100,0\r\nsedge,0,100\r\n\"pool\",50,50\r\n"
+    write_file("map.csv", map)
+    expect run_command("--map map.csv")
+      == refused("map.csv:4: there's text after a cell's closing quote")
+  })
+}
