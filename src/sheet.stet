@@ -40,5 +40,9 @@ pub fn Sheet.line(self) -> Size { @reader.line }
 pub fn Sheet.flaw(self, take problem: Text) -> Flaw { Flaw { line: @line(), problem } }
 
 fn advance(edit reader: csv.Reader) -> Bool {
-  reader.next() catch e { fail Flaw { line: e.line, problem: "{e.kind.message()}" } }
+  // The reader has the row's first line. The failure has the one where it gave up, which after a
+  // missing quote may be a good row's.
+  reader.next() catch e {
+    fail Flaw { line: reader.line, problem: "{e.kind.message()}" }
+  }
 }
