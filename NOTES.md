@@ -39,5 +39,6 @@ These hold on every map that's accepted, as well as on the made-up ones.
 - A position is digits, with an optional sign. A reading is digits, with an optional point and one more digit, so `.5`, `5.` and `+5` are refused.
 - The header's first cell isn't a label, and is never printed, so it may hold anything. A label may hold direction marks and other invisible characters that README.md doesn't rule out, and they're printed as they are.
 - A move to a named parent sends no extra message, and doesn't change when the sensor next sends.
-- A refusal gives the first fault that's found. A map's `parent` cells are checked last, in the file's order. It gives the line on which the row starts, counting blank lines, even if the fault is in its quotes or is a lone CR. But a byte that isn't UTF-8 is refused at the line that holds it.
+- A refusal gives the first fault that's found. A map's `parent` cells are checked last, in the file's order.
+- A refusal gives the line on which the row starts, counting blank lines, even if the fault is in its quotes or is a lone CR. But a byte that isn't UTF-8 is refused at the line that holds it.
 - An incomplete total is a normal result, and exits with 0. A bad option or file exits with 2, before any round is printed.

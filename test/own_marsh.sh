@@ -105,3 +105,20 @@ make_files 10201 101 200000 1
 audit --crash 0 --range 100000
 expect_text '1 of 10201 sensors'
 expect_text 'g10200: out of reach'
+
+# With the base moved away from a long named route, each sensor that names a parent gets a warning,
+# and they all come before the round.
+make_files 5000 5000 150 1
+name_parents 1
+sed 's/^base,.*/base,-10000000,0,/' map.csv > island.csv
+"$PROGRAM" --map island.csv --readings rain.csv > out 2>&1
+[ "$(head -n 4999 out | grep -c 'since that has no chain to the base$')" = 4999 ]
+expect_text '0 of 5000 sensors'
+
+# Two wide files that were joined are refused at the second header, and nothing else is printed.
+make_files 5000 5000 150 100
+{ cat rain.csv; echo; cat rain.csv; } > joined.csv
+status=0
+"$PROGRAM" --map map.csv --readings joined.csv > out 2>&1 || status=$?
+[ "$status" = 2 ]
+[ "$(cat out)" = 'marsh: joined.csv:102: the row repeats the header' ]
