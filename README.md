@@ -20,7 +20,7 @@ Rain gauges in a marsh total their readings up a changing tree. This has the rul
       messages: 939 sent, 564 lost, 35 repeated, 7 late
     round 1: 84.7 mm from 6 of 6 sensors, complete
 
-The default deadline ignores the faults, so with a long `--delay` or a heavy `--loss`, raise `--deadline` too.
+On a made-up marsh, the default deadline is 100 ticks, plus 20 for each sensor along its side. It ignores the faults, so with a long `--delay` or a heavy `--loss`, raise `--deadline` too.
 
 There's no limit on size, and a run that's too large runs out of memory. Memory grows with the square of the sensors: about 100 MB for 10,000, and over 2.5 GB for 200,000. A round of 1,000 sensors takes about 0.15 s to simulate, and one of 20,000 about a minute. On a map, time also grows with the pairs of nodes in range, and finding those takes half a minute for 100,000 sensors.
 
@@ -100,26 +100,26 @@ Chains, the reasons for `--why` and the default deadline ignore the column, so a
 These hold for any readings, losses, delays, repeats and crashes, and for any map on which neighbors hear each other and the base station is at distance 0. Every map that the command makes up or accepts is proved to be one. The numbers are those of the rules in NOTES.md, and the claims are on `Marsh` and `Marsh.run_round`, which cover the nodes and the network together, unless another place is named.
 
 The proofs start from the map and the readings that the simulation holds. That those are the ones in your files, with each reading and named parent given to the right sensor, is only tested.
-- **Totals (1 to 3).** Two sums are added exactly when they're of the same round and share no sensor (`Sum.merge`). Each round's total is exactly that round's readings of the sensors that it claims, each counted once.
-- **The missing (4).** Each sensor on the roster is either claimed or named as missing, never both, and nobody else is either.
-- **Gauges with no reading (8).** One that's empty or `down` is named as missing, and is never counted. Only an empty cell is read as empty, and only `down` as down (`parse_gauge`).
-- **Repeated headers (12).** No round is made of a row that repeats the header (`readings_file.parse`). That such a file is refused, and that rows which only look like the header aren't, is only tested.
-- **Reasons (9).** Each missing sensor gets exactly one, in the report's order, and it's the first that's true (`reasons.explain`). A node counts as having been down exactly when it was off, was still in an earlier outage, or crashed in that round. The search for chains finds the shortest, or none if there is none (src/chains.stet).
+- **Totals (1 and 2).** Two sums are added exactly when they're of the same round and share no sensor (`Sum.merge`). Each round's total is exactly that round's readings of the sensors that it claims, each counted once.
+- **The missing (3).** Each sensor on the roster is either claimed or named as missing, never both, and nobody else is either.
+- **Gauges with no reading (3).** One that's empty or `down` is named as missing, and is never counted. Only an empty cell is read as empty, and only `down` as down (`parse_gauge`).
+- **Repeated headers (9).** No round is made of a row that repeats the header (`readings_file.parse`). That such a file is refused, and that rows which only look like the header aren't, is only tested.
+- **Reasons (8).** Each missing sensor gets exactly one, in the report's order, and it's the first that's true (`reasons.explain`). A node counts as having been down exactly when it was off, was still in an earlier outage, or crashed in that round. The search for chains finds the shortest, or none if there is none (src/chains.stet).
 - **Sums that arrive.** The base station never holds a sum that it could add to its total. It adds each sum of this round that it receives, unless that overlaps the total, or it already holds that sum or a newer one from the same child (`Base`, `Base.receive`). A reading is only sure to stay in once a roll call has counted it. Until then, a crash or a fuller total can leave it out again.
-- **Parents (5).** A sensor's parent is its neighbor, and is closer to the base station on the map. Each sum is sent to its sender's parent of that moment. No sensor ends a tick with a parent that has gone quiet (`Marsh.step`), and one with no parent takes the next closer node whose beacon it receives in that round (`Sensor.receive`).
-- **Named parents (10).** A sensor takes its named parent, if that's closer, on receiving its beacon of this round. No other offer draws a sensor away from the parent that it has. A move sends no message, and doesn't change when the sensor next sends (`Sensor.receive`, `Marsh.deliver`). A sensor still knows its named parent after a crash.
-- **Warnings (14).** The list of sensors to warn has exactly those whose named parent is no closer or has no chain, each once and in the roster's order, with that parent and the right reason (`routes.unusable_parents`). Printing the list is only tested, and so is that these are just the sensors that never take their named parents in a round without faults.
-- **The map (5).** Sensors compare by their true straight-line distances, and a node's neighbors are exactly the nodes in radio range. On your own map the base station is closer than any sensor, and on a made-up one every sensor has a closer neighbor (src/layout.stet).
+- **Parents (4).** A sensor's parent is its neighbor, and is closer to the base station on the map. Each sum is sent to its sender's parent of that moment. No sensor ends a tick with a parent that has gone quiet (`Marsh.step`), and one with no parent takes the next closer node whose beacon it receives in that round (`Sensor.receive`).
+- **Named parents (5).** A sensor takes its named parent, if that's closer, on receiving its beacon of this round. No other offer draws a sensor away from the parent that it has. A move sends no message, and doesn't change when the sensor next sends (`Sensor.receive`, `Marsh.deliver`). A sensor still knows its named parent after a crash.
+- **Warnings (5).** The list of sensors to warn has exactly those whose named parent is no closer or has no chain, each once and in the roster's order, with that parent and the right reason (`routes.unusable_parents`). Printing the list is only tested, and so is that these are just the sensors that never take their named parents in a round without faults.
+- **The map (4).** Sensors compare by their true straight-line distances, and a node's neighbors are exactly the nodes in radio range. On your own map the base station is closer than any sensor, and on a made-up one every sensor has a closer neighbor (src/layout.stet).
 - **Roll calls (6).** If any sensor receives word that someone is counted in this round, that reading is in the round's total, whoever crashes afterward. A sensor never follows another round's roll call. Until it's told that it's counted, a sensor that has a reading and a parent includes its own reading whenever it's due to send, and only sending makes it due later (`Sensor.tick`, `Sensor.receive`).
 - **Crashes.** A node that's down, by a crash or by its cell, receives and sends nothing. A sensor that's down has no parent, no child's sum and no roll call, and the base station has only what it saved. A crash takes a node that isn't already in an outage down for just the time that was drawn for it, which is at most `--downtime`, and nothing shortens or lengthens that outage, not even a `down` cell (`Marsh.crash`, `make_crashes`).
 - **The options.** `--sensors`, `--range`, `--loss`, `--repeat`, `--late`, `--delay`, `--crash` and `--downtime` reach the map, the network and the maker of crashes unchanged. There are `--rounds` rounds, or one for each row that was read, in order and with that row's label. Each lasts for exactly `--deadline` ticks, and a map's default is the one given above. No round runs if a file is refused (src/main.stet).
 
-Each round's `Report` is proved to be printed, once and in order, as the line that `report_line` makes of it (src/main.stet). With `--why`, its reasons are proved to follow it. Those lines' words, names and numbers are only tested. The proofs take the model in NOTES.md as given: no message is forged or corrupted, a gauge reads the same after a restart, and what the base station has saved survives.
+Each round's `Report` is proved to be printed, once and in order, as the line that `report_line` makes of it (src/main.stet). With `--why`, its reasons are proved to follow it. Those lines' words, names and numbers are only tested. The proofs take this as given: no message is forged or corrupted, a gauge reads the same after a restart, and what the base station has saved survives.
 
 ## What's only tested
 - That readings get through at all (7), and so that a lost parent's replacement ever offers itself. An empty total that names everyone as missing would meet the proofs. On generated maps, with named parents and without, once a generated storm settles, only the sensors that are dead, off, cut off or without a reading are missing at a generous deadline. Who's counted doesn't depend on the readings, even if they're all 0.
-- That `--why` changes no total (9), and that an empty `parent` column changes no output (11).
-- Reading the files: their rows, names, positions, parents, amounts and labels, which sensor gets which cell, which files are refused, and what a refusal or a warning says, including that it has no raw control character (13).
+- That `--why` changes no total (8), and that an empty `parent` column changes no output.
+- Reading the files: their rows, names, positions, parents, amounts and labels, which sensor gets which cell, which files are refused, and what a refusal or a warning says, including that it has no raw control character (10).
 - That the simulation keeps the map that it's given, with its named parents.
 - The nodes' timing: the 5, 15 and 35 ticks above.
 - That the number of sensors in the base station's total falls only when it crashes, and that of two sums that overlap, a node tries the fuller first.
@@ -127,4 +127,4 @@ Each round's `Report` is proved to be printed, once and in order, as the line th
 - That the made-up readings differ enough to show a wrong total.
 - The options' defaults and ranges, `--seed`, the trace, and the printed text, including the examples above. test/audit.sh checks the built program's totals and missing sensors against the readings that it prints, and test/own_marsh.sh checks them against large files.
 
-Overflow and indexes that the compiler couldn't prove safe are checked at run time, and so is that a round is given one gauge for each sensor. That a printed label holds no control character but a tab (13) is checked on every call, by the type `Label`.
+Overflow and indexes that the compiler couldn't prove safe are checked at run time, and so is that a round is given one gauge for each sensor. That a printed label holds no control character but a tab (10) is checked on every call, by the type `Label`.
