@@ -1,6 +1,38 @@
 import server/scenarios { CommandResult, run_command, write_file }
 
-fn with_tool(scene: fn()) { scenarios.run(main, autostart: false, scene) }
+// Messages may still be delayed or repeated.
+pub const no_faults = "--loss 0 --late 0 --crash 0"
+
+// Each message arrives once, a tick later, so the trace is the same for every seed.
+pub const calm_trace = "{no_faults} --repeat 0 --delay 1 --trace"
+
+// Sensors reed, sedge and pool are in a line from the base station, and alder is to one side.
+pub const marsh_map = "name,x,y\nreed,512150,5712000\nsedge,512300,5712000\nbase,512000,5712000\n"
+  + "pool,512450,5712000\nalder,512000,5712180\n"
+
+// These sensors' names could pass for readings.
+pub const numbered_map = "name,x,y\nbase,0,0\n101,100,0\n102,0,100\n"
+
+pub fn with_tool(scene: fn()) { scenarios.run(main, autostart: false, scene) }
+
+pub fn run_on(map: Str, rain: Str, options: Str = "") -> CommandResult {
+  write_file("map.csv", map)
+  write_file("rain.csv", rain)
+  run_command("--map map.csv --readings rain.csv {options}")
+}
+
+pub fn printed(lines: [Text]) -> CommandResult { CommandResult { stdout: "{lines.join("\n")}\n" } }
+
+pub fn refused(message: Str) -> CommandResult {
+  CommandResult { exit_code: 2, stderr: "marsh: {message}\n" }
+}
+
+// The times of the trace's events that have these words.
+pub fn ticks_of(words: Str, trace: Str) -> List<Int> {
+  trace.lines().filter(line => line.contains(words)).map(line => {
+    line.trim_prefix("  tick ").cut(':').0.to_int() else panic("not an event")
+  })
+}
 
 test "when every message is lost, everyone is named as missing" with scenarios {
   with_tool(() => {
@@ -13,9 +45,9 @@ test "when every message is lost, everyone is named as missing" with scenarios {
 
 test "repeats don't change the totals" with scenarios {
   with_tool(() => {
-    calm = run_command("--loss 0 --late 0 --crash 0 --repeat 0")
+    calm = run_command("{no_faults} --repeat 0")
     expect calm.stdout.count("24 of 24 sensors, complete\n") == 5
-    expect run_command("--loss 0 --late 0 --crash 0 --repeat 100") == calm
+    expect run_command("{no_faults} --repeat 100") == calm
   })
 }
 
@@ -57,16 +89,9 @@ test "the defaults are those that the help and the notes give" with scenarios {
   })
 }
 
-// The times of the trace's events that have these words.
-fn ticks_of(words: Str, trace: Str) -> List<Int> {
-  trace.lines().filter(line => line.contains(words)).map(line => {
-    line.trim_prefix("  tick ").cut(':').0.to_int() else panic("not an event")
-  })
-}
-
 test "the delay decides how long messages take" with scenarios {
   with_tool(() => {
-    calm = "--sensors 1 --rounds 1 --loss 0 --late 0 --crash 0 --trace"
+    calm = "--sensors 1 --rounds 1 {no_faults} --trace"
     expect ticks_of("picks", run_command("{calm} --delay 1").stdout) == [1]
 
     // One of the base station's 200 beacons would get through if delays stopped at thousands.
@@ -157,9 +182,6 @@ test "--why adds one line for each missing sensor, and changes no other" with sc
   })
 }
 
-const marsh_map = "name,x,y\nreed,512150,5712000\nsedge,512300,5712000\nbase,512000,5712000\n"
-  + "pool,512450,5712000\nalder,512000,5712180\n"
-
 test "a map's sensors are named in its order, and --range decides who's in reach" with scenarios {
   with_tool(() => {
     write_file("map.csv", marsh_map)
@@ -203,10 +225,6 @@ test "a map's default deadline goes by the longest of the shortest chains" with 
   })
 }
 
-fn refused(message: Str) -> CommandResult {
-  CommandResult { exit_code: 2, stderr: "marsh: {message}\n" }
-}
-
 test "a bad map is refused, with the file and any line that's at fault" with scenarios {
   with_tool(() => {
     expect run_command("--map map.csv") == refused("map.csv: no such file or folder")
@@ -230,16 +248,6 @@ test "options that don't go together are refused" with scenarios {
     expect run_command(options) == refused("{message} (see --help)")
   })
 }
-
-const no_faults = "--loss 0 --late 0 --crash 0"
-
-fn run_on(map: Str, rain: Str, options: Str = "") -> CommandResult {
-  write_file("map.csv", map)
-  write_file("rain.csv", rain)
-  run_command("--map map.csv --readings rain.csv {options}")
-}
-
-fn printed(lines: [Text]) -> CommandResult { CommandResult { stdout: "{lines.join("\n")}\n" } }
 
 // This is also the README's example of one's own files.
 test "each row is a round, and an empty or down gauge is missing" with scenarios {
@@ -373,8 +381,6 @@ test "down cells change no drawn crash or restart" with scenarios {
     }
   })
 }
-
-const calm_trace = "--loss 0 --repeat 0 --late 0 --crash 0 --delay 1 --trace"
 
 test "a sensor moves to its named parent, and does without it while it's down" with scenarios {
   map = "name,x,y,parent\nbase,0,0,\npool,300,0,solar\nreed,150,50,\nsolar,150,-50,base\n"
@@ -548,8 +554,6 @@ test "the README's example of named parents is true" with scenarios {
     ]
   })
 }
-
-const numbered_map = "name,x,y\nbase,0,0\n101,100,0\n102,0,100\n"
 
 test "a repeated header is refused, and isn't totaled as rain" with scenarios {
   (rain, line) = each(
