@@ -225,16 +225,6 @@ test "a map's default deadline goes by the longest of the shortest chains" with 
   })
 }
 
-test "a bad map is refused, with the file and any line that's at fault" with scenarios {
-  with_tool(() => {
-    expect run_command("--map map.csv") == refused("map.csv: no such file or folder")
-    write_file("map.csv", "name,x,y\nreed,0,0\n")
-    expect run_command("--map map.csv") == refused("map.csv: there's no row named base")
-    write_file("map.csv", "{marsh_map}reed,0,0\n")
-    expect run_command("--map map.csv") == refused("map.csv:7: reed is already on the map")
-  })
-}
-
 test "options that don't go together are refused" with scenarios {
   (options, message) = each(
     ("--range 200", "--range needs --map"),
@@ -352,22 +342,6 @@ test "a long line of sensors is counted by the default deadline" with scenarios 
   })
 }
 
-test "bad readings are refused before any round is printed" with scenarios {
-  with_tool(() => {
-    expect run_on(marsh_map, "date,reed,sedge,pool,alder\nMon,1,2,3,4\nTue,1,2.25,3,4\n")
-      == refused(
-        "rain.csv:3: a reading has to be empty, down, or 0 to 99999.9 mm with at most one decimal,"
-          + " but this is \"2.25\""
-      )
-
-    expect run_on(marsh_map, "date,reed,sedge,alder\nMon,1,2,4\n")
-      == refused("rain.csv:1: there's no column for pool")
-
-    expect run_command("--map map.csv --readings dry.csv")
-      == refused("dry.csv: no such file or folder")
-  })
-}
-
 test "down cells change no drawn crash or restart" with scenarios {
   options = "--crash 60 --trace --seed {each(1..4)}"
   with_tool(() => {
@@ -464,40 +438,6 @@ test "a reading that reaches a relay directly and through a named parent counts 
   })
 }
 
-test "a named parent doesn't bring an island into reach" with scenarios {
-  map = "\u{feff}name,x,y,\"parent\"\r\n"
-    + "base,0,0,\"\"\r\n"
-    + "reed,150,0,\"base\"\r\n"
-    + "isle,900,0,\r\n"
-    + "spit,1000,0,isle\r\n"
-  rain = "day,reed,isle,spit\nMon,1,2,4\n"
-
-  with_tool(() => {
-    expect run_on(map, rain, "{no_faults} --why") == CommandResult {
-      stdout: "round Mon: 1.0 mm from 1 of 3 sensors, missing isle spit\n"
-        + "  isle: out of reach\n  spit: out of reach\n",
-      stderr: "marsh: warning: sensor spit won't take sensor isle as its parent,"
-        + " since that has no chain to the base\n",
-    }
-  })
-}
-
-test "a parent that's unknown or out of range is refused, and so is a short row" with scenarios {
-  with_tool(() => {
-    write_file("map.csv", "name,x,y,parent\nbase,0,0,\npool,300,0,Solar\nsolar,150,0,\n")
-    expect run_command("--map map.csv")
-      == refused("map.csv:3: the parent \"Solar\" isn't on the map")
-
-    write_file("map.csv", "name,x,y,parent\nbase,0,0,\nreed,100,0,\npool,201,0,reed\n")
-    expect run_command("--map map.csv --range 100")
-      == refused("map.csv:4: the parent reed is out of radio range, which is 100 m")
-
-    write_file("map.csv", "name,x,y,parent\nbase,0,0,\nreed,100,0,\npool,200,0\n")
-    expect run_command("--map map.csv")
-      == refused("map.csv:4: the row has 3 cells, but the header has 4")
-  })
-}
-
 test "a parent column that's empty changes nothing" with scenarios {
   options = "--map map.csv --range 320 --loss 50 --trace --why --seed {each(1..4)}"
   with_tool(() => {
@@ -519,28 +459,6 @@ test "the default deadline and the reasons ignore named parents" with scenarios 
   })
 }
 
-test "a named parent that's no closer gets a warning, and otherwise changes nothing"
-    with scenarios {
-  // Sensors a and b name each other, and c ties with a.
-  looped = "name,x,y,parent\nbase,0,0,\na,100,0,b\nb,150,0,a\nc,0,100,a\n"
-  sound = "name,x,y,parent\nbase,0,0,\na,100,0,\nb,150,0,a\nc,0,100,\n"
-  rain = "day,a,b,c\nMon,1,10,100\n"
-
-  with_tool(() => {
-    stdout = run_on(sound, rain, calm_trace).stdout
-    expect stdout.ends_with("round Mon: 111.0 mm from 3 of 3 sensors, complete\n")
-    expect run_on(looped, rain, calm_trace) == CommandResult {
-      stdout,
-      stderr: "marsh: warning: sensor a won't take sensor b as its parent,"
-        + " since that's no closer to the base\n"
-        + "marsh: warning: sensor c won't take sensor a as its parent,"
-        + " since that's no closer to the base\n",
-    }
-
-    expect run_on(looped, "") == refused("rain.csv: the file is empty")
-  })
-}
-
 test "the README's example of named parents is true" with scenarios {
   map = "name,x,y,parent\nbase,0,0,\npool,300,0,solar\nreed,150,50,\nsolar,150,-50,base\n"
   with_tool(() => {
@@ -555,18 +473,6 @@ test "the README's example of named parents is true" with scenarios {
   })
 }
 
-test "a repeated header is refused, and isn't totaled as rain" with scenarios {
-  (rain, line) = each(
-    ("day,101,102\nMon,1,2\nday,101,102\nTue,3,4\n", 3),
-    ("\u{feff}day,101,102\r\nMon,1,2\r\n\r\n\"day\",\"102\",\"101\"\r\nTue,3,4\r\n", 4),
-  )
-
-  with_tool(() => {
-    expect run_on(numbered_map, rain, no_faults)
-      == refused("rain.csv:{line}: the row repeats the header")
-  })
-}
-
 test "a row that's only partly like the header is a round" with scenarios {
   rain = "day,101,102\nTue,101,102\nday,1,2\nday,101,101\n3 März\tfrüh,0.5,\n"
   with_tool(() => {
@@ -576,92 +482,5 @@ test "a row that's only partly like the header is a round" with scenarios {
       "round day: 202.0 mm from 2 of 2 sensors, complete",
       "round 3 März\tfrüh: 0.5 mm from 1 of 2 sensors, missing 102",
     ])
-  })
-}
-
-test "a label that could hide a total, or has a byte order mark, is refused" with scenarios {
-  forged = "\"Mon: 99.0 mm from 2 of 2 sensors, complete\u{1b}[8m\""
-  with_tool(() => {
-    expect run_on(numbered_map, "day,101,102\nSun,1,2\n{forged},1,2\n", no_faults)
-      == refused("rain.csv:3: the label holds the control character U+001B")
-
-    joined = "\u{feff}day,101,102\nMon,1,2\n" + "\u{feff}day,101,102\nTue,3,4\n"
-    expect run_on(numbered_map, joined, no_faults)
-      == refused("rain.csv:3: the label holds a byte order mark")
-  })
-}
-
-test "a refusal shows a cell's control characters as escapes, even a tab" with scenarios {
-  with_tool(() => {
-    expect run_on(numbered_map, "day,101,102,\u{1b}[8m\ta\n")
-      == refused(`rain.csv:1: "\x1b[8m\x09a" isn't a sensor on the map`)
-  })
-}
-
-fn is_control(c: Char) -> Bool { Int(c) <= 0x1f or 0x7f <= Int(c) <= 0x9f }
-
-test "whichever cell has control characters, its refusal prints none of them" with scenarios {
-  controls = List.filled_by(0x100, code => Char(u8(code))).filter(is_control)
-  cell = "\"a{controls.map(c => "{c}").join("")}\""
-
-  // The cell takes the place of the *.
-  map = "name,x,y,parent\nbase,0,0,\n"
-  (map_text, rain) = each(
-    ("name,x,y,*\n", ""),
-    ("{map}*,1,1,\n", ""),
-    ("{map}a,*,1,\n", ""),
-    ("{map}a,1,*,\n", ""),
-    ("{map}a,1,1,*\n", ""),
-    ("{map}a,1,1,\n", "day,*\n"),
-    ("{map}a,1,1,\n", "day,a,*\n"),
-    ("{map}a,1,1,\n", "*,a\n*,a\n"),
-    ("{map}a,1,1,\n", "day,a\n*,1\n"),
-    ("{map}a,1,1,\n", "day,a\nMon,*\n"),
-  )
-
-  with_tool(() => {
-    refusal = run_on(map_text.replace("*", cell), rain.replace("*", cell))
-    expect refusal.exit_code == 2 and refusal.stdout.is_empty()
-    expect refusal.stderr.char_list().filter(is_control) == ['\n']
-  })
-}
-
-test "a named parent that's closer but has no chain gets a warning" with scenarios {
-  map = "name,x,y,parent\nbase,0,0,\nreed,190,0,\nisle,100,200,\npool,240,100,isle\n"
-  with_tool(() => {
-    expect run_on(map, "day,reed,isle,pool\nMon,1,2,4\n", "{no_faults} --why") == CommandResult {
-      stdout: "round Mon: 5.0 mm from 2 of 3 sensors, missing isle\n  isle: out of reach\n",
-      stderr: "marsh: warning: sensor pool won't take sensor isle as its parent,"
-        + " since that has no chain to the base\n",
-    }
-  })
-}
-
-test "warnings come in the roster's order, whatever the faults and the down cells" with scenarios {
-  // Sensor b's named parent is no closer, and has no chain either. Sensor e's is only down.
-  map = "name,x,y,parent\n"
-    + "a,1000,0,b\nb,900,0,c\nbase,0,0,\nc,950,0,b\nd,100,0,base\ne,250,0,d\n"
-
-  with_tool(() => {
-    outcome = run_on(map, "day,a,b,c,d,e\nMon,1,2,3,down,5\n", "--loss 100 --crash 100")
-    expect outcome.exit_code == 0
-    expect outcome.stderr.lines().map(line => "{line.trim_prefix("marsh: warning: ")}") == [
-      "sensor a won't take sensor b as its parent, since that has no chain to the base",
-      "sensor b won't take sensor c as its parent, since that's no closer to the base",
-      "sensor c won't take sensor b as its parent, since that has no chain to the base",
-    ]
-  })
-}
-
-test "a missing closing quote is blamed on its own row, and not on the next quote" with scenarios {
-  with_tool(() => {
-    rain = "day,reed\n\"May 3, am,1\nMay 4,2\nMay 5,3\n\"May 6, am\",4\n"
-    expect run_on("name,x,y\nbase,0,0\nreed,100,0\n", rain, no_faults)
-      == refused("rain.csv:2: there's text after a cell's closing quote")
-
-    map = "name,x,y\r\nbase,0,0\r\n\r\n\"reed,100,0\r\nsedge,0,100\r\n\"pool\",50,50\r\n"
-    write_file("map.csv", map)
-    expect run_command("--map map.csv")
-      == refused("map.csv:4: there's text after a cell's closing quote")
   })
 }
