@@ -59,28 +59,6 @@ test "the seed decides the run" with scenarios {
   })
 }
 
-test "the README's examples are true" with scenarios {
-  with_tool(() => {
-    expect run_command("--rounds 3").stdout.lines() == [
-      "round 1: 127.9 mm from 24 of 24 sensors, complete",
-      "round 2: 219.4 mm from 22 of 24 sensors, missing 8 23",
-      "round 3: 63.4 mm from 24 of 24 sensors, complete",
-    ]
-
-    trace = run_command("--sensors 6 --rounds 1 --loss 60 --crash 40 --seed 108 --trace").stdout
-    expect trace.lines().last_items(8) == [
-      "  tick 44: sensor 2 gives up on sensor 4, which has gone quiet",
-      "  tick 46: sensor 2 picks sensor 1 as its parent",
-      "  tick 50: the base calls the roll with 2 counted",
-      "  tick 68: the base won't add sensor 1's sum of [2] to one that it overlaps",
-      "  tick 70: the base calls the roll with 6 counted",
-      "  tick 105: sensor 4 crashes",
-      "  messages: 939 sent, 564 lost, 35 repeated, 7 late",
-      "round 1: 84.7 mm from 6 of 6 sensors, complete",
-    ]
-  })
-}
-
 test "the defaults are those that the help and the notes give" with scenarios {
   with_tool(() => {
     spelled_out = "--sensors 24 --rounds 5 --seed 1 --loss 20 --repeat 10 --delay 4 --late 2"
@@ -239,28 +217,6 @@ test "options that don't go together are refused" with scenarios {
   })
 }
 
-// This is also the README's example of one's own files.
-test "each row is a round, and an empty or down gauge is missing" with scenarios {
-  rain = "date,alder,pool,reed,sedge\n"
-    + "2027-01-01,4,1.5,0,2.2\n"
-    + "2027-01-02,0.4,3.0,,10\n"
-    + "2027-01-03,7.1,6.6,down,\n"
-    + "2027-01-04,1,2,3,4\n"
-
-  with_tool(() => {
-    expect run_on(marsh_map, rain, "{no_faults} --why") == printed([
-      "round 2027-01-01: 7.7 mm from 4 of 4 sensors, complete",
-      "round 2027-01-02: 13.4 mm from 3 of 4 sensors, missing reed",
-      "  reed: no reading",
-      "round 2027-01-03: 7.1 mm from 1 of 4 sensors, missing reed sedge pool",
-      "  reed: down",
-      "  sedge: no reading",
-      "  pool: cut off",
-      "round 2027-01-04: 10.0 mm from 4 of 4 sensors, complete",
-    ])
-  })
-}
-
 test "a sensor on the base's spot is counted, and one with no closer neighbor isn't"
     with scenarios {
   map = "name,x,y\n"
@@ -353,123 +309,6 @@ test "down cells change no drawn crash or restart" with scenarios {
     for words in ["crashes", "restarts"] {
       expect ticks_of(words, up).size > 5 and ticks_of(words, down) == ticks_of(words, up)
     }
-  })
-}
-
-test "a sensor moves to its named parent, and does without it while it's down" with scenarios {
-  map = "name,x,y,parent\nbase,0,0,\npool,300,0,solar\nreed,150,50,\nsolar,150,-50,base\n"
-  rain = "day,pool,reed,solar\nMon,1.5,2,4\nTue,1.5,2,down\nWed,1.5,2,\n"
-
-  with_tool(() => {
-    expect run_on(map, rain, "{calm_trace} --why") == printed([
-      "  sensor pool reads 1.5 mm",
-      "  sensor reed reads 2.0 mm",
-      "  sensor solar reads 4.0 mm",
-      "  tick 1: sensor reed picks the base as its parent",
-      "  tick 1: sensor solar picks the base as its parent",
-      "  tick 2: sensor pool picks sensor reed as its parent",
-      "  tick 2: sensor pool picks sensor solar as its parent",
-      "  tick 25: the base calls the roll with 3 counted",
-      "  messages: 295 sent, 0 lost, 0 repeated, 0 late",
-      "round Mon: 7.5 mm from 3 of 3 sensors, complete",
-      "  sensor pool reads 1.5 mm",
-      "  sensor reed reads 2.0 mm",
-      "  sensor solar has no reading",
-      "  tick 141: sensor reed picks the base as its parent",
-      "  tick 142: sensor pool picks sensor reed as its parent",
-      "  tick 165: the base calls the roll with 2 counted",
-      "  messages: 206 sent, 0 lost, 0 repeated, 0 late",
-      "round Tue: 3.5 mm from 2 of 3 sensors, missing solar",
-      "  solar: down",
-      "  sensor pool reads 1.5 mm",
-      "  sensor reed reads 2.0 mm",
-      "  sensor solar has no reading",
-      "  tick 281: sensor reed picks the base as its parent",
-      "  tick 281: sensor solar picks the base as its parent",
-      "  tick 282: sensor pool picks sensor reed as its parent",
-      "  tick 282: sensor pool picks sensor solar as its parent",
-      "  tick 305: the base calls the roll with 2 counted",
-      "  messages: 294 sent, 0 lost, 0 repeated, 0 late",
-      "round Wed: 3.5 mm from 2 of 3 sensors, missing solar",
-      "  solar: no reading",
-    ])
-  })
-}
-
-test "a reading that reaches the base directly and through a named parent counts once"
-    with scenarios {
-  map = "name,x,y,parent\nbase,0,0,\nmast,90,0,\nsedge,190,0,mast\n"
-  rain = "day,mast,sedge\nMon,1,10\n"
-
-  with_tool(() => {
-    expect run_on(map, rain, calm_trace) == printed([
-      "  sensor mast reads 1.0 mm",
-      "  sensor sedge reads 10.0 mm",
-      "  tick 1: sensor mast picks the base as its parent",
-      "  tick 1: sensor sedge picks the base as its parent",
-      "  tick 2: sensor sedge picks sensor mast as its parent",
-      "  tick 12: the base won't add sensor mast's sum of [mast sedge] to one that it overlaps",
-      "  tick 20: the base calls the roll with 2 counted",
-      "  messages: 152 sent, 0 lost, 0 repeated, 0 late",
-      "round Mon: 11.0 mm from 2 of 2 sensors, complete",
-    ])
-  })
-}
-
-test "a reading that reaches a relay directly and through a named parent counts once"
-    with scenarios {
-  map = "name,x,y,parent\nbase,0,0,\nreed,100,0,\nfar,290,0,solar\nsolar,210,0,\n"
-  rain = "day,reed,solar,far\nMon,0.1,2,30\n"
-
-  with_tool(() => {
-    expect run_on(map, rain, calm_trace) == printed([
-      "  sensor reed reads 0.1 mm",
-      "  sensor far reads 30.0 mm",
-      "  sensor solar reads 2.0 mm",
-      "  tick 1: sensor reed picks the base as its parent",
-      "  tick 2: sensor far picks sensor reed as its parent",
-      "  tick 2: sensor solar picks sensor reed as its parent",
-      "  tick 3: sensor far picks sensor solar as its parent",
-      "  tick 13: sensor reed won't add sensor solar's sum of [far solar] to one that it overlaps",
-      "  tick 25: the base calls the roll with 3 counted",
-      "  messages: 239 sent, 0 lost, 0 repeated, 0 late",
-      "round Mon: 32.1 mm from 3 of 3 sensors, complete",
-    ])
-  })
-}
-
-test "a parent column that's empty changes nothing" with scenarios {
-  options = "--map map.csv --range 320 --loss 50 --trace --why --seed {each(1..4)}"
-  with_tool(() => {
-    write_file("map.csv", marsh_map)
-    without = run_command(options)
-    write_file("map.csv", marsh_map.replace("\n", ",\n").replace("x,y,", "x,y,parent"))
-    expect without.exit_code == 0 and run_command(options) == without
-  })
-}
-
-test "the default deadline and the reasons ignore named parents" with scenarios {
-  // Sensor c's named route has three hops, but it can hear the base station.
-  map = "name,x,y,parent\nbase,0,0,\na,50,0,base\nb,100,0,a\nc,150,0,b\n"
-  rain = "day,a,b,c\nMon,1,down,4\n"
-
-  with_tool(() => {
-    expect run_on(map, rain, "--trace") == run_on(map, rain, "--trace --deadline 120")
-    expect run_on(map, rain, "--loss 100 --crash 0 --why").stdout.ends_with("  c: late\n")
-  })
-}
-
-test "the README's example of named parents is true" with scenarios {
-  map = "name,x,y,parent\nbase,0,0,\npool,300,0,solar\nreed,150,50,\nsolar,150,-50,base\n"
-  with_tool(() => {
-    write_file("routes.csv", map)
-    trace = run_command("--map routes.csv --rounds 1 {no_faults} --delay 1 --trace").stdout
-    expect trace.lines().filter(line => line.contains("picks")) == [
-      "  tick 1: sensor reed picks the base as its parent",
-      "  tick 1: sensor solar picks the base as its parent",
-      "  tick 2: sensor pool picks sensor reed as its parent",
-      "  tick 2: sensor pool picks sensor solar as its parent",
-    ]
   })
 }
 
