@@ -1,6 +1,6 @@
 // What lost, repeated and slow messages, and crashes, do to a run.
 import server/scenarios { CommandResult, run_command }
-import ../main { no_faults, ticks_of, with_tool }
+import ../main { no_faults, printed, ticks_of, with_tool }
 
 test "when every message is lost, everyone is named as missing" with scenarios {
   with_tool(() => {
@@ -56,5 +56,15 @@ test "a sensor whose sum arrives just before the deadline is counted" with scena
     // Sensor 3's sum arrives alone. Sensor 6's is in one that overlaps the total.
     options = "--sensors 6 --rounds 1 --crash 60 --downtime 30 --deadline 40 --loss 30 --seed 1364"
     expect run_command(options).stdout == "round 1: 69.4 mm from 5 of 6 sensors, missing 6\n"
+  })
+}
+
+test "a made-up marsh gives the same totals for a seed as it always has" with scenarios {
+  with_tool(() => {
+    expect run_command("--sensors 60 --rounds 3 --loss 50 --crash 10 --seed 7") == printed([
+      "round 1: 902.8 mm from 60 of 60 sensors, complete",
+      "round 2: 757.0 mm from 57 of 60 sensors, missing 21 26 30",
+      "round 3: 80.8 mm from 57 of 60 sensors, missing 38 56 59",
+    ])
   })
 }

@@ -57,3 +57,16 @@ test "a long line of sensors is counted by the default deadline" with scenarios 
       == printed(["round storm: 120.0 mm from 80 of 80 sensors, complete"])
   })
 }
+
+test "a map without readings gets made-up ones" with scenarios {
+  with_tool(() => {
+    write_file("map.csv", marsh_map)
+    expect run_command("--map map.csv --rounds 4 --crash 30 --seed 3 --why") == printed([
+      "round 1: 55.7 mm from 4 of 4 sensors, complete",
+      "round 2: 27.8 mm from 3 of 4 sensors, missing pool",
+      "  pool: down",
+      "round 3: 3.3 mm from 4 of 4 sensors, complete",
+      "round 4: 66.8 mm from 4 of 4 sensors, complete",
+    ])
+  })
+}

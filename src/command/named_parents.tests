@@ -1,6 +1,6 @@
 // A map's parent column. What's refused or warned of is in refusals.tests and warnings.tests.
 import server/scenarios { run_command, write_file }
-import ../main { calm_trace, marsh_map, printed, run_on, with_tool }
+import ../main { calm_trace, marsh_map, no_faults, printed, run_on, with_tool }
 
 test "a sensor moves to its named parent, and does without it while it's down" with scenarios {
   map = "name,x,y,parent\nbase,0,0,\npool,300,0,solar\nreed,150,50,\nsolar,150,-50,base\n"
@@ -102,5 +102,15 @@ test "the default deadline and the reasons ignore named parents" with scenarios 
   with_tool(() => {
     expect run_on(map, rain, "--trace") == run_on(map, rain, "--trace --deadline 120")
     expect run_on(map, rain, "--loss 100 --crash 0 --why").stdout.ends_with("  c: late\n")
+  })
+}
+
+test "a sensor whose reading is still on its way at the deadline is late" with scenarios {
+  map = "name,x,y,parent\nbase,0,0,\nmast,90,0,\nsedge,190,0,mast\npool,380,0,\n"
+  rain = "day,mast,sedge,pool\nMon,1,10,100\n"
+
+  with_tool(() => {
+    expect run_on(map, rain, "{no_faults} --repeat 0 --delay 1 --deadline 12 --why")
+      == printed(["round Mon: 11.0 mm from 2 of 3 sensors, missing pool", "  pool: late"])
   })
 }

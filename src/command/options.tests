@@ -2,7 +2,7 @@
 import server/scenarios { run_command, write_file }
 import ../main { marsh_map, refused, with_tool }
 
-test "the defaults are those that the help and the notes give" with scenarios {
+test "the defaults are those that the help and README.md give" with scenarios {
   with_tool(() => {
     spelled_out = "--sensors 24 --rounds 5 --seed 1 --loss 20 --repeat 10 --delay 4 --late 2"
       + " --crash 20 --downtime 400 --deadline 200"
@@ -46,6 +46,7 @@ test "options that don't go together are refused" with scenarios {
     ("--map map.csv --sensors 24", "--map can't be used with --sensors"),
     ("--readings rain.csv", "--readings needs --map"),
     ("--map map.csv --readings rain.csv --rounds 5", "--readings can't be used with --rounds"),
+    ("--map map.csv --readings rain.csv --rounds 1", "--readings can't be used with --rounds"),
   )
 
   with_tool(() => {

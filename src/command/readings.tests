@@ -56,3 +56,16 @@ test "down cells change no drawn crash or restart" with scenarios {
     }
   })
 }
+
+test "Base and down can be sensors' names, and down can be a label" with scenarios {
+  map = "name,x,y\n\nBase,+30,-040\nbase,0,0\ndown,-150,0\n"
+  rain = "Base,down,Base\n\ndown,007.5,0\nMon,down,12\n"
+
+  with_tool(() => {
+    expect run_on(map, rain, "{no_faults} --why") == printed([
+      "round down: 7.5 mm from 2 of 2 sensors, complete",
+      "round Mon: 12.0 mm from 1 of 2 sensors, missing down",
+      "  down: down",
+    ])
+  })
+}

@@ -9,6 +9,8 @@ test "a bad map is refused, with the file and any line that's at fault" with sce
     expect run_command("--map map.csv") == refused("map.csv: no such file or folder")
     write_file("map.csv", "name,x,y\nreed,0,0\n")
     expect run_command("--map map.csv") == refused("map.csv: there's no row named base")
+    write_file("map.csv", "name,x,y\nBase,0,0\nreed,100,0\n")
+    expect run_command("--map map.csv") == refused("map.csv: there's no row named base")
     write_file("map.csv", "{marsh_map}reed,0,0\n")
     expect run_command("--map map.csv") == refused("map.csv:7: reed is already on the map")
   })
@@ -87,6 +89,19 @@ test "a refusal shows a cell's control characters as escapes, even a tab" with s
   with_tool(() => {
     expect run_on(numbered_map, "day,101,102,\u{1b}[8m\ta\n")
       == refused(`rain.csv:1: "\x1b[8m\x09a" isn't a sensor on the map`)
+
+    expect run_on("name,x,y\nbase,0,0\nreed,100,0\n", "day,reed\nMon,1\nTue,2\t\u{1b}\n")
+      == refused(
+        "rain.csv:3: a reading has to be empty, down, or 0 to 99999.9 mm with at most one decimal,"
+          + ` but this is "2\x09\x1b"`
+      )
+  })
+}
+
+test "a refusal keeps a tab in the file's own name" with scenarios {
+  with_tool(() => {
+    write_file("my\tmap.csv", "")
+    expect run_command("--map 'my\tmap.csv'") == refused("my\tmap.csv: the file is empty")
   })
 }
 

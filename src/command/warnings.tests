@@ -68,3 +68,14 @@ test "warnings come in the roster's order, whatever the faults and the down cell
     ]
   })
 }
+
+test "a named parent that's no closer isn't taken, even if it's the only way in" with scenarios {
+  map = "name,x,y,parent\nbase,0,0,\na,150,100,\nb,150,250,\nc,0,250,b\n"
+  with_tool(() => {
+    expect run_on(map, "day,a,b,c\nMon,1,10,100\n", "{no_faults} --why") == CommandResult {
+      stdout: "round Mon: 11.0 mm from 2 of 3 sensors, missing c\n  c: out of reach\n",
+      stderr: "marsh: warning: sensor c won't take sensor b as its parent,"
+        + " since that's no closer to the base\n",
+    }
+  })
+}
