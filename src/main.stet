@@ -2,63 +2,17 @@ import cli
 import io
 import random
 import system
-import ./base { Report }
 import ./chains
-import ./labels { Label }
 import ./layout { Site }
 import ./map_file
-import ./network { Faults, Percent, Ticks }
-import ./output
-import ./rainfall { Gauge }
+import ./network { Faults, Ticks }
+import ./options { Options, default_range, default_rounds, default_sensors }
+import ./printing { print_reasons, print_report, print_trace, warn_of_unusable_parents }
 import ./readings_file { Round }
-import ./reasons { Absence }
-import ./routes
+import ./reasons
 import ./scenario
 import ./sheet { Flaw }
-import ./simulation { Marsh, Outcome }
-
-// Memory runs out long before this bound, which only keeps the sensors' numbers from overflowing.
-type Sensors = Int where 1 <= it <= 1_000_000_000
-type Rounds = Int where it >= 1
-type Meters = Int where 1 <= it <= 100_000
-
-const default_sensors = 24
-const default_rounds = 5
-const default_range = 200
-
-// Totals rain readings up a tree of marsh sensors, over a simulated unreliable network.
-data Options {
-  map: cli.File?,         // a CSV of name,x,y[,parent] in meters, with a row named base
-  range: Meters?,         // how far the map's radios reach (200 by default)
-  readings: cli.File?,    // a CSV with a row for each round, and a column for each sensor
-  sensors: Sensors?,      // how many sensors to make up, without a map (24 by default)
-  rounds: Rounds?,        // how many rounds to make up, without readings (5 by default)
-  seed: Int = 1,          // the same seed and options give the same run
-  loss: Percent = 20,     // the share of messages that are lost
-  repeat: Percent = 10,   // the share of the rest that arrive twice
-  delay: Ticks = 4,       // the longest that a message takes, unless it's late
-  late: Percent = 2,      // the share of messages that take up to a round longer
-  crash: Percent = 20,    // each node's chance of crashing in each round
-  downtime: Ticks = 400,  // the longest that a crashed node takes to restart
-  deadline: Ticks?,       // how long a round lasts (by default, it grows with the marsh)
-  trace: Bool,            // also print the readings, and what the nodes do
-  why: Bool,              // say why each missing sensor is missing
-}
-  where map is not none or range is none, "--range needs --map",
-    map is none or sensors is none, "--map can't be used with --sensors",
-    map is not none or readings is none, "--readings needs --map",
-    readings is none or rounds is none, "--readings can't be used with --rounds"
-
-Options is cli.Cli {
-  range as "--range METERS",
-  loss as "--loss PERCENT",
-  repeat as "--repeat PERCENT",
-  delay as "--delay TICKS",
-  late as "--late PERCENT",
-  crash as "--crash PERCENT",
-  downtime as "--downtime TICKS",
-  deadline as "--deadline TICKS"
-}
+import ./simulation { Marsh }
 
 // The sensors' names, starting with sensor 1's, and each node's site.
 type Ground { roster: List<Text>, sites: List<Site> }
@@ -74,14 +28,14 @@ fn Refusal.of(file: cli.File, flaw: Flaw) -> Refusal {
 }
 
 // The default is long enough for several roll calls to cross the marsh and be answered.
-fn Options.round_length(self, ground: Ground) -> Ticks {
-  claim if @deadline is some(given) { result == given }
-  claim if @deadline is none and @map is not none {
+fn round_length(options: Options, ground: Ground) -> Ticks {
+  claim if options.deadline is some(given) { result == given }
+  claim if options.deadline is none and options.map is not none {
     result == 100 + 20 * chains.depth(ground.sites)
   }
 
-  if @deadline is some(given) { return given }
-  hops = if @map is none {
+  if options.deadline is some(given) { return given }
+  hops = if options.map is none {
     layout.width_for(ground.roster.size)
   } else {
     chains.depth(ground.sites)
@@ -133,34 +87,8 @@ fn read_record(options: Options, roster: [Text]) -> List<Round>? {
   readings_file.parse(io.read(file.path()), roster) catch Flaw(flaw) { fail Refusal.of(file, flaw) }
 }
 
-fn Options.round_count(self, record: [Round]?) -> Int {
-  if record is some(rounds) { rounds.size } else { @rounds else default_rounds }
-}
-
-// Otherwise the run would pass for a trial of routes that were never taken.
-fn warn_of_unusable_parents(ground: Ground) {
-  for unusable in routes.unusable_parents(ground.sites) {
-    io.print_error("marsh: {output.unusable_parent_warning(unusable, ground.roster)}")
-  }
-}
-
-fn print_trace(gauges: [Gauge], outcome: Outcome, roster: [Text]) {
-  for at, gauge in gauges { Console.print(output.reading_line(at + 1, gauge, roster)) }
-  for event in outcome.events { Console.print(output.event_line(event, roster)) }
-  Console.print(output.traffic_line(outcome.traffic))
-}
-
-fn print_report(label: Label, report: Report, roster: [Text]) {
-  claim io.printed() == "{output.report_line(label, report, roster)}\n".bytes
-
-  Console.print(output.report_line(label, report, roster))
-}
-
-fn print_reasons(absences: [Absence], roster: [Text]) {
-  claim io.printed()
-    == absences.flat_map(absence => "{output.reason_line(absence, roster)}\n".bytes)
-
-  for absence in absences { Console.print(output.reason_line(absence, roster)) }
+fn round_count(options: Options, record: [Round]?) -> Int {
+  if record is some(rounds) { rounds.size } else { options.rounds else default_rounds }
 }
 
 fn run(options: Options, ground: Ground, record: [Round]?) {
@@ -171,23 +99,23 @@ fn run(options: Options, ground: Ground, record: [Round]?) {
       and given.repeat == options.repeat
       and given.late == options.late
       and given.delay == options.delay
-      and given.late_by == options.round_length(ground)
+      and given.late_by == round_length(options, ground)
   }
 
   claim before scenario.make_crashes(count, chance, max_downtime, length, _) {
     count == ground.roster.size
       and chance == options.crash
       and max_downtime == options.downtime
-      and length == options.round_length(ground)
+      and length == round_length(options, ground)
   }
 
   claim before Marsh.run_round(_, _, planned, length) {
-    length == options.round_length(ground)
+    length == round_length(options, ground)
       and last scenario.make_crashes returned made
       and made == planned
   }
 
-  claim Marsh.run_round.calls.size == options.round_count(record)
+  claim Marsh.run_round.calls.size == round_count(options, record)
 
   // Each row of a record is one round, in order, and gives that round's report its label.
   claim before Marsh.run_round(_, gauges, _, _) {
@@ -200,7 +128,7 @@ fn run(options: Options, ground: Ground, record: [Round]?) {
   }
 
   // Each round's report is printed as it was given, before the next round starts.
-  claim print_report.calls.size == options.round_count(record)
+  claim print_report.calls.size == round_count(options, record)
   claim before print_report(_, report, names) {
     last Marsh.run_round returned outcome
       and names == ground.roster
@@ -209,7 +137,7 @@ fn run(options: Options, ground: Ground, record: [Round]?) {
   }
 
   // With --why, the reasons for that round's missing sensors follow it.
-  claim print_reasons.calls.size == if options.why { options.round_count(record) } else { 0 }
+  claim print_reasons.calls.size == if options.why { round_count(options, record) } else { 0 }
   claim before reasons.explain(missing, sites, gauges, was_down) {
     sites == ground.sites
       and last Marsh.run_round(_, given, _, _) returned outcome
@@ -227,7 +155,7 @@ fn run(options: Options, ground: Ground, record: [Round]?) {
 
   Options { seed, loss, repeat, late, delay, crash, downtime, .. } = options
   Ground { roster, sites } = ground
-  deadline = options.round_length(ground)
+  deadline = round_length(options, ground)
   faults = Faults { loss, repeat, late, delay, late_by: deadline }
 
   // Each has its own stream, as a made-up map does, so that changing the faults leaves the map and
@@ -236,7 +164,7 @@ fn run(options: Options, ground: Ground, record: [Round]?) {
   var crash_rng = random.stream(seed, 2)
   var marsh = Marsh(sites, faults, random.stream(seed, 3))
 
-  for at in 0..options.round_count(record) {
+  for at in 0..round_count(options, record) {
     invariant Marsh.run_round.calls.size == at and print_report.calls.size == at
     invariant print_reasons.calls.size == if options.why { at } else { 0 }
 
@@ -273,7 +201,7 @@ fn read_and_run(options: Options) {
 
   ground = lay_out(options)
   record = read_record(options, ground.roster)
-  warn_of_unusable_parents(ground)
+  warn_of_unusable_parents(ground.sites, ground.roster)
   run(options, ground, record)
 }
 

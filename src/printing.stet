@@ -1,0 +1,38 @@
+// Prints the lines that src/output.stet words.
+import io
+import ./base { Report }
+import ./labels { Label }
+import ./layout { Site }
+import ./output
+import ./rainfall { Gauge }
+import ./reasons { Absence }
+import ./routes
+import ./simulation { Outcome }
+
+// Otherwise the run would pass for a trial of routes that were never taken.
+pub fn warn_of_unusable_parents(sites: [Site], roster: [Text]) {
+  proved require layout.is_sound(sites)
+
+  for unusable in routes.unusable_parents(sites) {
+    io.print_error("marsh: {output.unusable_parent_warning(unusable, roster)}")
+  }
+}
+
+pub fn print_trace(gauges: [Gauge], outcome: Outcome, roster: [Text]) {
+  for at, gauge in gauges { Console.print(output.reading_line(at + 1, gauge, roster)) }
+  for event in outcome.events { Console.print(output.event_line(event, roster)) }
+  Console.print(output.traffic_line(outcome.traffic))
+}
+
+pub fn print_report(label: Label, report: Report, roster: [Text]) {
+  claim io.printed() == "{output.report_line(label, report, roster)}\n".bytes
+
+  Console.print(output.report_line(label, report, roster))
+}
+
+pub fn print_reasons(absences: [Absence], roster: [Text]) {
+  claim io.printed()
+    == absences.flat_map(absence => "{output.reason_line(absence, roster)}\n".bytes)
+
+  for absence in absences { Console.print(output.reason_line(absence, roster)) }
+}
