@@ -1,7 +1,6 @@
 import cli
 import io
 import random
-import system
 import ./chains
 import ./layout { Site }
 import ./map_file
@@ -10,6 +9,7 @@ import ./options { Options, default_range, default_rounds, default_sensors }
 import ./printing { print_reasons, print_report, print_trace, warn_of_unusable_parents }
 import ./readings_file { Round }
 import ./reasons
+import ./refusals { Refusal, read_or_refuse }
 import ./scenario
 import ./sheet { Flaw }
 import ./simulation { Marsh }
@@ -17,15 +17,6 @@ import ./simulation { Marsh }
 // The sensors' names, starting with sensor 1's, and each node's site.
 type Ground { roster: List<Text>, sites: List<Site> }
   claim layout.is_sound(@sites) and @sites.size == @roster.size + 1
-
-type Refusal { message: Text }
-
-fn Refusal.of(file: cli.File, flaw: Flaw) -> Refusal {
-  place = if flaw.line is some(line) { "{file.text()}:{line}" } else { "{file.text()}" }
-
-  // The problem may quote a cell. Printing escapes every control character in it except a tab.
-  Refusal { message: "{place}: {flaw.problem.replace("\t", `\x09`)}" }
-}
 
 // The default is long enough for several roll calls to cross the marsh and be answered.
 fn round_length(options: Options, ground: Ground) -> Ticks {
@@ -60,8 +51,8 @@ fn lay_out(options: Options) -> Ground {
 
   if options.map is some(file) {
     range = options.range else default_range
-    map = map_file.parse(io.read(file.path()), range) catch Flaw(flaw) {
-      fail Refusal.of(file, flaw)
+    map = map_file.parse(read_or_refuse(file), range) catch Flaw(flaw) {
+      fail Refusal.flawed(file.text(), flaw)
     }
 
     sites = layout.from_points(map.points, map.named_parents, range)
@@ -84,7 +75,9 @@ fn read_record(options: Options, roster: [Text]) -> List<Round>? {
   }
 
   file = try options.readings
-  readings_file.parse(io.read(file.path()), roster) catch Flaw(flaw) { fail Refusal.of(file, flaw) }
+  readings_file.parse(read_or_refuse(file), roster) catch Flaw(flaw) {
+    fail Refusal.flawed(file.text(), flaw)
+  }
 }
 
 fn round_count(options: Options, record: [Round]?) -> Int {
@@ -211,14 +204,6 @@ fn main() -> u8 {
   }
 
   options = cli.read<Options>("marsh") catch e { return cli.report(e) }
-  read_and_run(options) catch e {
-    message = match e {
-      io.Error(error) => error.unquoted()
-      Refusal(refusal) => refusal.message
-    }
-
-    return io.report(2, "marsh: {system.unquoted_line(message)}")
-  }
-
+  read_and_run(options) catch refusal { return io.report(2, "marsh: {refusal}") }
   0
 }
