@@ -1,6 +1,5 @@
 import cli
 import io
-import random
 import ./chains
 import ./layout { Site }
 import ./map_file
@@ -11,6 +10,7 @@ import ./readings_file { Round }
 import ./reasons
 import ./refusals { Refusal, read_or_refuse }
 import ./scenario
+import ./seeds { Stream }
 import ./sheet { Flaw }
 import ./simulation { Marsh }
 
@@ -60,7 +60,7 @@ fn lay_out(options: Options) -> Ground {
   }
 
   sensors = options.sensors else default_sensors
-  var rng = random.stream(options.seed, 0)
+  var rng = Stream.map.rng(options.seed)
   Ground {
     roster: List.filled_by(sensors, at => "{at + 1}"),
     sites: layout.scatter(sensors, edit rng),
@@ -151,11 +151,9 @@ fn run(options: Options, ground: Ground, record: [Round]?) {
   deadline = round_length(options, ground)
   faults = Faults { loss, repeat, late, delay, late_by: deadline }
 
-  // Each has its own stream, as a made-up map does, so that changing the faults leaves the map and
-  // the readings alone.
-  var rain_rng = random.stream(seed, 1)
-  var crash_rng = random.stream(seed, 2)
-  var marsh = Marsh(sites, faults, random.stream(seed, 3))
+  var rain_rng = Stream.readings.rng(seed)
+  var crash_rng = Stream.crashes.rng(seed)
+  var marsh = Marsh(sites, faults, Stream.network.rng(seed))
 
   for at in 0..round_count(options, record) {
     invariant Marsh.run_round.calls.size == at and print_report.calls.size == at
