@@ -1,10 +1,8 @@
 import cli
 import io
-import ./chains
-import ./layout { Site }
-import ./map_file
-import ./network { Faults, Ticks }
-import ./options { Options, default_range, default_rounds, default_sensors }
+import ./ground { Ground, lay_out }
+import ./network { Faults }
+import ./options { Options, default_rounds }
 import ./printing { print_reasons, print_report, print_trace, warn_of_unusable_parents }
 import ./readings_file { Round }
 import ./reasons
@@ -13,59 +11,6 @@ import ./scenario
 import ./seeds { Stream }
 import ./sheet { Flaw }
 import ./simulation { Marsh }
-
-// The sensors' names, starting with sensor 1's, and each node's site.
-type Ground { roster: List<Text>, sites: List<Site> }
-  claim layout.is_sound(@sites) and @sites.size == @roster.size + 1
-
-// The default is long enough for several roll calls to cross the marsh and be answered.
-fn round_length(options: Options, ground: Ground) -> Ticks {
-  claim if options.deadline is some(given) { result == given }
-  claim if options.deadline is none and options.map is not none {
-    result == 100 + 20 * chains.depth(ground.sites)
-  }
-
-  if options.deadline is some(given) { return given }
-  hops = if options.map is none {
-    layout.width_for(ground.roster.size)
-  } else {
-    chains.depth(ground.sites)
-  }
-
-  100 + 20 * hops
-}
-
-// Makes the marsh from the map, or else makes one up.
-fn lay_out(options: Options) -> Ground {
-  claim if succeeds and options.map is none {
-    result.roster.size == (options.sensors else default_sensors)
-  }
-
-  claim if succeeds and options.map is not none {
-    last map_file.parse(_, meters) returned map
-      and meters == (options.range else default_range)
-      and result.roster == map.roster
-      and result.sites
-        == layout.from_points(map.points, map.named_parents, options.range else default_range)
-  }
-
-  if options.map is some(file) {
-    range = options.range else default_range
-    map = map_file.parse(read_or_refuse(file), range) catch Flaw(flaw) {
-      fail Refusal.flawed(file.text(), flaw)
-    }
-
-    sites = layout.from_points(map.points, map.named_parents, range)
-    return Ground { roster: map.roster, sites }
-  }
-
-  sensors = options.sensors else default_sensors
-  var rng = Stream.map.rng(options.seed)
-  Ground {
-    roster: List.filled_by(sensors, at => "{at + 1}"),
-    sites: layout.scatter(sensors, edit rng),
-  }
-}
 
 // Returns none if the readings are to be made up.
 fn read_record(options: Options, roster: [Text]) -> List<Round>? {
@@ -92,20 +37,18 @@ fn run(options: Options, ground: Ground, record: [Round]?) {
       and given.repeat == options.repeat
       and given.late == options.late
       and given.delay == options.delay
-      and given.late_by == round_length(options, ground)
+      and given.late_by == ground.deadline
   }
 
   claim before scenario.make_crashes(count, chance, max_downtime, length, _) {
     count == ground.roster.size
       and chance == options.crash
       and max_downtime == options.downtime
-      and length == round_length(options, ground)
+      and length == ground.deadline
   }
 
   claim before Marsh.run_round(_, _, planned, length) {
-    length == round_length(options, ground)
-      and last scenario.make_crashes returned made
-      and made == planned
+    length == ground.deadline and last scenario.make_crashes returned made and made == planned
   }
 
   claim Marsh.run_round.calls.size == round_count(options, record)
@@ -147,8 +90,7 @@ fn run(options: Options, ground: Ground, record: [Round]?) {
   }
 
   Options { seed, loss, repeat, late, delay, crash, downtime, .. } = options
-  Ground { roster, sites } = ground
-  deadline = round_length(options, ground)
+  Ground { roster, sites, deadline } = ground
   faults = Faults { loss, repeat, late, delay, late_by: deadline }
 
   var rain_rng = Stream.readings.rng(seed)
