@@ -2,34 +2,16 @@ import cli
 import io
 import ./ground { Ground, lay_out }
 import ./network { Faults }
-import ./options { Options, default_rounds }
+import ./options { Options }
 import ./printing { print_reasons, print_report, print_trace, warn_of_unusable_parents }
 import ./readings_file { Round }
 import ./reasons
-import ./refusals { Refusal, read_or_refuse }
 import ./scenario
 import ./seeds { Stream }
-import ./sheet { Flaw }
 import ./simulation { Marsh }
+import ./weather { Weather, load_weather }
 
-// Returns none if the readings are to be made up.
-fn read_record(options: Options, roster: [Text]) -> List<Round>? {
-  claim if succeeds { (result is none) == (options.readings is none) }
-  claim if succeeds and result is some(rounds) {
-    last readings_file.parse(_, names) returned parsed and names == roster and parsed == rounds
-  }
-
-  file = try options.readings
-  readings_file.parse(read_or_refuse(file), roster) catch Flaw(flaw) {
-    fail Refusal.flawed(file.text(), flaw)
-  }
-}
-
-fn round_count(options: Options, record: [Round]?) -> Int {
-  if record is some(rounds) { rounds.size } else { options.rounds else default_rounds }
-}
-
-fn run(options: Options, ground: Ground, record: [Round]?) {
+fn run(options: Options, ground: Ground, weather: Weather) {
   // The marsh, its faults and its crashes are made from the options as they were given.
   claim before Marsh.new(sites, given, _) {
     sites == ground.sites
@@ -51,20 +33,20 @@ fn run(options: Options, ground: Ground, record: [Round]?) {
     length == ground.deadline and last scenario.make_crashes returned made and made == planned
   }
 
-  claim Marsh.run_round.calls.size == round_count(options, record)
+  claim Marsh.run_round.calls.size == weather.round_count()
 
-  // Each row of a record is one round, in order, and gives that round's report its label.
+  // Each row of readings is one round, in order, and gives that round's report its label.
   claim before Marsh.run_round(_, gauges, _, _) {
-    if record is some(rounds) { gauges == rounds[Marsh.run_round.calls.size].gauges }
+    if weather is :measured(rows) { gauges == rows[Marsh.run_round.calls.size].gauges }
   }
 
   claim before print_report(label, _, _) {
     at = print_report.calls.size
-    if record is some(rounds) { label == rounds[at].label } else { label == "{at + 1}" }
+    if weather is :measured(rows) { label == rows[at].label } else { label == "{at + 1}" }
   }
 
   // Each round's report is printed as it was given, before the next round starts.
-  claim print_report.calls.size == round_count(options, record)
+  claim print_report.calls.size == weather.round_count()
   claim before print_report(_, report, names) {
     last Marsh.run_round returned outcome
       and names == ground.roster
@@ -73,7 +55,7 @@ fn run(options: Options, ground: Ground, record: [Round]?) {
   }
 
   // With --why, the reasons for that round's missing sensors follow it.
-  claim print_reasons.calls.size == if options.why { round_count(options, record) } else { 0 }
+  claim print_reasons.calls.size == if options.why { weather.round_count() } else { 0 }
   claim before reasons.explain(missing, sites, gauges, was_down) {
     sites == ground.sites
       and last Marsh.run_round(_, given, _, _) returned outcome
@@ -97,15 +79,11 @@ fn run(options: Options, ground: Ground, record: [Round]?) {
   var crash_rng = Stream.crashes.rng(seed)
   var marsh = Marsh(sites, faults, Stream.network.rng(seed))
 
-  for at in 0..round_count(options, record) {
-    invariant Marsh.run_round.calls.size == at and print_report.calls.size == at
-    invariant print_reasons.calls.size == if options.why { at } else { 0 }
-
-    Round { label, gauges } = if record is some(rounds) {
-      rounds[at]
-    } else {
-      Round { label: "{at + 1}", gauges: scenario.make_readings(roster.size, edit rain_rng) }
-    }
+  var done: Size = 0
+  while weather.round_after(done, roster.size, edit rain_rng) is some(Round { label, gauges }) {
+    invariant done <= weather.round_count()
+    invariant Marsh.run_round.calls.size == done and print_report.calls.size == done
+    invariant print_reasons.calls.size == if options.why { done } else { 0 }
 
     crashes = scenario.make_crashes(roster.size, crash, downtime, deadline, edit crash_rng)
     outcome = marsh.run_round(gauges, crashes, deadline)
@@ -115,27 +93,29 @@ fn run(options: Options, ground: Ground, record: [Round]?) {
       absences = reasons.explain(outcome.report.missing.list(), sites, gauges, outcome.was_down)
       print_reasons(absences, roster)
     }
+
+    done += 1
   }
 }
 
 // Both files are read in full first, so that a refusal comes before any round.
 fn read_and_run(options: Options) {
   claim if fails { run never called }
-  claim before run(given, ground, record) {
+  claim before run(given, ground, weather) {
     identical(given, options)
       and last lay_out(for_map) returned laid_out
       and identical(for_map, options)
       and ground == laid_out
-      and last read_record(for_record, roster) returned recorded
-      and identical(for_record, options)
+      and last load_weather(for_readings, roster) returned loaded
+      and identical(for_readings, options)
       and roster == ground.roster
-      and record == recorded
+      and weather == loaded
   }
 
   ground = lay_out(options)
-  record = read_record(options, ground.roster)
+  weather = load_weather(options, ground.roster)
   warn_of_unusable_parents(ground.sites, ground.roster)
-  run(options, ground, record)
+  run(options, ground, weather)
 }
 
 fn main() -> u8 {

@@ -4,7 +4,7 @@ import ./network { Percent, Ticks }
 
 // Memory runs out long before this bound, which only keeps the sensors' numbers from overflowing.
 type Sensors = Int where 1 <= it <= 1_000_000_000
-type Rounds = Int where it >= 1
+pub type Rounds = Int where it >= 1
 type Meters = Int where 1 <= it <= 100_000
 
 pub const default_sensors = 24
