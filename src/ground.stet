@@ -1,6 +1,7 @@
 // The marsh that a run takes place in: the user's own map, or else a made-up one.
 import cli
 import ./chains
+import ./grid
 import ./layout { Site }
 import ./map_file
 import ./network { Ticks }
@@ -53,8 +54,8 @@ fn make_up(options: Options) -> Ground {
   var rng = Stream.map.rng(options.seed)
   Ground {
     roster: List.filled_by(sensors, at => "{at + 1}"),
-    sites: layout.scatter(sensors, edit rng),
-    deadline: options.deadline else default_deadline(layout.width_for(sensors)),
+    sites: grid.scatter(sensors, edit rng),
+    deadline: options.deadline else default_deadline(grid.width_for(sensors)),
   }
 }
 

@@ -1,13 +1,3 @@
-test "every sensor has a closer neighbor, and neighbors hear each other" (sensors: u8, seed: Int) {
-  var rng = random.new(seed)
-  sites = scatter(sensors, edit rng)
-  expect sites[base_id].distance == 0
-  for id, site in sites {
-    expect id == base_id or site.neighbors.any(other => sites[other].distance < site.distance)
-    expect site.neighbors.all(other => other != id and sites[other].neighbors.has(id))
-  }
-}
-
 test "nodes hear each other at just the range, and no further" {
   points = [Point { x: -1, y: 1 }, Point { x: 59, y: 81 }, Point { x: -101, y: 0 }]
   expect from_points(points, [none, none, none], 100).map(site => site.neighbors) == [[1], [0], []]

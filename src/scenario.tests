@@ -1,5 +1,6 @@
 // Whole marshes in made-up weather, judged against the readings themselves.
 import ./base { Report }
+import ./grid
 import ./layout { Point }
 import ./network { Faults }
 import ./rainfall { NodeId, base_id }
@@ -63,7 +64,7 @@ test "whatever fails, each total is exact, and each parent is a closer neighbor"
 ) {
   var rng = random.new(seed)
   deadline = 1 + Int(extra_ticks)
-  var sites = layout.scatter(sensors, edit rng)
+  var sites = grid.scatter(sensors, edit rng)
   if each(false, true) { name_parents(edit sites, edit rng) }
   faults = Faults { loss, repeat, late, delay, late_by: 2 * deadline }
   var marsh = Marsh(sites, faults, random.stream(seed, 1))
@@ -93,7 +94,7 @@ test "once the crashes stop, only the dead and the cut off are missing" (
   death: Percent,
 ) {
   var rng = random.new(seed), dead = List<NodeId>()
-  sites = layout.scatter(sensors, edit rng)
+  sites = grid.scatter(sensors, edit rng)
   var crashes = make_crashes(sensors, 80, 60, 80, edit rng)
   for node in 1..=sensors {
     if happens(death, edit rng) {
@@ -149,7 +150,7 @@ test "who's counted doesn't depend on what the gauges read, even if they're dry"
 ) {
   var rng = random.new(seed)
   faults = Faults { loss: 50, repeat: 20, late: 10, delay: 6, late_by: 100 }
-  var wet = Marsh(layout.scatter(sensors, edit rng), faults, random.stream(seed, 1))
+  var wet = Marsh(grid.scatter(sensors, edit rng), faults, random.stream(seed, 1))
   var dry = copy wet
   crashes = make_crashes(sensors, 50, 60, 200, edit rng)
 
@@ -166,7 +167,7 @@ test "in a storm sums really overlap, and everyone is still counted once" {
   readings = List.filled_by(30, at => Gauge.reads(Reading(1 << at)))
   var rng = random.new(7), overlaps = 0
   faults = Faults { loss: 60, repeat: 30, late: 5, delay: 8, late_by: 200 }
-  var marsh = Marsh(layout.scatter(30, edit rng), faults, random.new(8))
+  var marsh = Marsh(grid.scatter(30, edit rng), faults, random.new(8))
   for _ in 0..10 {
     outcome = marsh.run_round(readings, make_crashes(30, 50, 60, 200, edit rng), 1500)
     expect outcome.report.sum.total == (1 << 30) - 1 and outcome.report.missing.is_empty()
