@@ -23,7 +23,7 @@ pub fn scatter(sensors: Size, edit rng: Rng) -> List<Site> {
 
   width = width_for(sensors)
   points = List.filled_by(sensors + 1, id => place(id, width, edit rng))
-  sites = survey(points, width)
+  sites = sites_of_grid(points, width)
   prove every id in 1..sites.size { has_closer_neighbor(id, sites) } by {
     inward_is_closer(id, points, width)
   }
@@ -42,7 +42,10 @@ fn place(id: Int, width: Int, edit rng: Rng) -> Point {
   }
 }
 
-fn survey(points: [Point], width: Int) -> List<Site> {
+// This is the grid's `layout.sites_of_map`. That one tries every pair of nodes, which is too slow
+// for a large marsh. Here each point is known to be in its own cell, so few pairs need trying, and
+// no sensor can share the base station's spot.
+fn sites_of_grid(points: [Point], width: Int) -> List<Site> {
   proved require width > 0 and points.size > 0
   proved require every id, point in points { is_in_cell(point, id, width) }
   claim result.size == points.size
@@ -57,11 +60,11 @@ fn survey(points: [Point], width: Int) -> List<Site> {
 
   List.filled_by(points.size, id => Site {
     distance: points[id].squared_distance(points[base_id]),
-    neighbors: in_range(id, points, width),
+    neighbors: neighbors_in_nearby_cells(id, points, width),
   })
 }
 
-fn in_range(id: Int, points: [Point], width: Int) -> List<NodeId> {
+fn neighbors_in_nearby_cells(id: Int, points: [Point], width: Int) -> List<NodeId> {
   proved require width > 0 and 0 <= id < points.size
   proved require every at, point in points { is_in_cell(point, at, width) }
   claim every other: NodeId {
@@ -89,9 +92,7 @@ fn in_range(id: Int, points: [Point], width: Int) -> List<NodeId> {
 
       other = row * width + column
       point = points.get(other) else continue
-      if other != id and point.squared_distance(points[id]) <= radio_range.pow(2) {
-        neighbors.push(other)
-      }
+      if other != id and point.is_in_range(points[id], radio_range) { neighbors.push(other) }
     }
   }
 

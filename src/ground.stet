@@ -27,7 +27,7 @@ pub fn lay_out(options: Options) -> Ground {
       and meters == (options.range else default_range)
       and result.roster == map.roster
       and result.sites
-        == layout.from_points(map.points, map.named_parents, options.range else default_range)
+        == layout.sites_of_map(map.points, map.named_parents, options.range else default_range)
   }
 
   claim if succeeds and options.deadline is some(given) { result.deadline == given }
@@ -44,7 +44,7 @@ fn read_map(file: cli.File, options: Options) -> Ground {
     fail Refusal.flawed(file.text(), flaw)
   }
 
-  sites = layout.from_points(map.points, map.named_parents, range)
+  sites = layout.sites_of_map(map.points, map.named_parents, range)
   deadline = options.deadline else default_deadline(chains.depth(sites))
   Ground { roster: map.roster, sites, deadline }
 }

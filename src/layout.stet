@@ -1,7 +1,8 @@
 // Where the nodes stand on any map, and which can hear each other.
 import ./rainfall { NodeId, base_id }
 
-// Distances are only compared, so they're kept squared, which makes them exact.
+// `distance` is only for comparing nodes, and is 0 for the base station. A sensor's is the square
+// of its meters from there, which keeps it exact, and on the user's own map it's that plus 1.
 pub data Site { distance: Int, neighbors: List<NodeId>, named_parent: NodeId? = none }
 
 pub data Point { x: Int, y: Int }
@@ -41,7 +42,7 @@ pub spec fn has_closer_neighbor(id: Int, sites: [Site]) -> Bool {
 }
 
 // Returns a site for each point. The first is the base station's, and radios reach `range` meters.
-pub fn from_points(points: [Point], named_parents: [NodeId?], range: Int) -> List<Site> {
+pub fn sites_of_map(points: [Point], named_parents: [NodeId?], range: Int) -> List<Site> {
   require points.size > 0 and named_parents.size == points.size
   claim result.size == points.size and is_sound(result)
   claim every id, site in result { site.named_parent == named_parents[id] }
@@ -64,12 +65,14 @@ pub fn from_points(points: [Point], named_parents: [NodeId?], range: Int) -> Lis
   // The 1 keeps a sensor on the base station's own spot from tying with it.
   List.filled_by(points.size, id => Site {
     distance: if id == base_id { 0 } else { points[id].squared_distance(points[base_id]) + 1 },
-    neighbors: all_in_range(id, points, range),
+    neighbors: neighbors_among_all(id, points, range),
     named_parent: named_parents[id],
   })
 }
 
-fn all_in_range(id: Int, points: [Point], range: Int) -> List<NodeId> {
+// A map's points may be anywhere, so this tries them all. src/grid.stet has a faster search for its
+// own.
+fn neighbors_among_all(id: Int, points: [Point], range: Int) -> List<NodeId> {
   require 0 <= id < points.size
   claim every other: NodeId { result.has(other) == can_hear(id, other, points, range) }
 

@@ -119,7 +119,7 @@ test "on a crowded map, just the sensors with a reading and a working chain are 
   // There are so few spots that sensors often share one, or tie in distance.
   var rng = random.new(seed)
   points = List.filled_by(sensors + 1, _ => Point { x: rng.between(-2, 2), y: rng.between(-2, 2) })
-  var sites = layout.from_points(points, List.filled(points.size, none), rng.between(1, 3))
+  var sites = layout.sites_of_map(points, List.filled(points.size, none), rng.between(1, 3))
   if each(false, true) { name_parents(edit sites, edit rng) }
 
   var gauges = telltale_readings(sensors, 1), blank = List<NodeId>(), off = List<NodeId>()
