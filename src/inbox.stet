@@ -17,9 +17,11 @@ pub data Received { sum: Sum, sent_at: Tick, heard_at: Tick }
 pub type Inbox { pub readonly roll_call: RollCall, by_child: Map<NodeId, Received> }
   claim every _, held in @by_child { held.sum.round == @roll_call.round }
 
-// What became of a sum that arrived.
+// What became of a sum that arrived. Only the trace depends on this. A child sends its sum again in
+// every period, and one that's `unchanged` isn't searched for overlaps again, so that the trace
+// doesn't tell of the same one each time. Unlike one that's `kept`, it may still overlap.
 pub type Verdict =
-  | kept
+  | kept             // It's kept, and overlaps no other child's.
   | overlapping      // It's kept, but can't be added to another child's.
   | unchanged        // It's kept, and has the same contributors as that child's last.
   | outdated         // It's a repeat, or a later one from that child overtook it.

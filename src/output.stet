@@ -1,12 +1,12 @@
 // The words that the command prints. A `roster` has the sensors' names, starting with sensor 1's.
 import bitset { BitSet }
 import ./base { Report }
+import ./events { Event, Happening }
 import ./labels { Label }
 import ./network { Traffic }
 import ./rainfall { Gauge, NodeId, base_id }
 import ./reasons { Absence }
 import ./routes { UnusableParent }
-import ./simulation { Event, Happening }
 
 pub fn report_line(label: Label, report: Report, roster: [Text]) -> Text {
   counted = report.sum.count()

@@ -3,6 +3,7 @@
 import bitset { BitSet }
 import random { Rng }
 import ./base { Base, Report }
+import ./events { Event, Happening }
 import ./inbox { Verdict }
 import ./layout { Site, are_neighbors, is_closer_neighbor }
 import ./messages { Beacon, Tick }
@@ -14,17 +15,6 @@ import ./sensor { Sensor }
 // hasn't restarted since its last crash is spared, but a sensor that's only off isn't.
 pub data Crash { node: NodeId, at: Tick, downtime: Ticks }
 
-pub type Happening =
-  | crashed
-  | restarted
-  | picked_parent(NodeId)
-  | lost_parent(NodeId)
-  | found_overlap(sender: NodeId, contributors: BitSet)
-  | refused_round(sender: NodeId, round: Int)
-  | called_roll(counted: Int)
-
-pub data Event { at: Tick, node: NodeId, happening: Happening }
-
 // `was_down` has each node that was down for at least one tick of the round.
 pub data Outcome { report: Report, was_down: BitSet, events: List<Event>, traffic: Traffic }
 
@@ -34,7 +24,7 @@ pub type Marsh {
   pub readonly rain: Rainfall,  // The current round's.
   base: Base,
   sensors: List<Sensor> = [],  // These start with sensor 1, as the gauges do.
-  restart_at: List<Tick?>,     // For each node that has crashed.
+  restart_at: List<Tick?>,     // For each node that's in an outage.
   now: Tick = 0,
   was_down: BitSet = BitSet.new(),
   events: List<Event> = [],
@@ -295,7 +285,7 @@ fn Marsh.crash(edit self, crash: Crash) {
     }
   }
 
-  if @has_crashed(crash.node) { return }
+  if @is_in_outage(crash.node) { return }
   if crash.node == base_id {
     @base.crash()
   } else {
@@ -303,7 +293,7 @@ fn Marsh.crash(edit self, crash: Crash) {
   }
 
   @restart_at[crash.node] = @now + crash.downtime
-  @record(crash.node, :crashed)
+  @log_event(crash.node, :crashed)
 }
 
 fn Marsh.step(edit self) {
@@ -329,7 +319,7 @@ fn Marsh.step(edit self) {
   for node in 0..@sites.size {
     if @restart_at[node] == @now {
       @restart_at[node] = none
-      @record(node, :restarted)
+      @log_event(node, :restarted)
     }
   }
 
@@ -371,10 +361,11 @@ fn Marsh.note_who_is_down(edit self) {
   }
 }
 
-fn Marsh.has_crashed(self, node: NodeId) -> Bool { @restart_at[node] is not none }
+// It has crashed and hasn't yet restarted.
+fn Marsh.is_in_outage(self, node: NodeId) -> Bool { @restart_at[node] is not none }
 
 fn Marsh.is_up(self, node: NodeId) -> Bool {
-  not @has_crashed(node) and (node == base_id or @rain.gauges[node - 1] is not :off)
+  not @is_in_outage(node) and (node == base_id or @rain.gauges[node - 1] is not :off)
 }
 
 fn Marsh.deliver(edit self, envelope: Envelope) {
@@ -393,20 +384,15 @@ fn Marsh.deliver(edit self, envelope: Envelope) {
   }
 
   Envelope { sender, receiver, message } = envelope
-  var verdict: Verdict? = none
   if receiver == base_id {
-    verdict = @base.receive(@now, sender, message)
-  } else {
-    parent_before = @sensors[receiver - 1].parent?.id
-    verdict = @sensors[receiver - 1].receive(@now, sender, message)
-    if @sensors[receiver - 1].parent is some(parent) and parent_before != parent.id {
-      @record(receiver, :picked_parent(parent.id))
-    }
+    @log_verdict(envelope, @base.receive(@now, sender, message))
+    return
   }
 
-  :sum(sum, _) = message else return
-  if verdict == :overlapping { @record(receiver, :found_overlap(sender, sum.contributors)) }
-  if verdict == :other_round { @record(receiver, :refused_round(sender, sum.round)) }
+  parent_before = @sensors[receiver - 1].parent?.id
+  verdict = @sensors[receiver - 1].receive(@now, sender, message)
+  @log_new_parent(receiver, parent_before)
+  @log_verdict(envelope, verdict)
 }
 
 fn Marsh.tick_base(edit self) {
@@ -416,14 +402,14 @@ fn Marsh.tick_base(edit self) {
   counted_before = @base.saved.count()
   if @base.tick(@now) is some(beacon) { @broadcast(base_id, beacon) }
   counted = @base.saved.count()
-  if counted > counted_before { @record(base_id, :called_roll(counted)) }
+  if counted > counted_before { @log_event(base_id, :called_roll(counted)) }
 }
 
 fn Marsh.tick_sensor(edit self, id: NodeId) {
   proved require not is_down(id, @restart_at, @rain)
   claim identical(@base, old @base)
 
-  parent_before = @sensors[id - 1].parent
+  parent_before = @sensors[id - 1].parent?.id
   for send in @sensors[id - 1].tick(@now) {
     match send {
       :to_neighbors(beacon) => @broadcast(id, beacon)
@@ -432,9 +418,7 @@ fn Marsh.tick_sensor(edit self, id: NodeId) {
     }
   }
 
-  if parent_before is some(parent) and @sensors[id - 1].parent is none {
-    @record(id, :lost_parent(parent.id))
-  }
+  @log_lost_parent(id, parent_before)
 }
 
 // Each neighbor's copy has a fate of its own.
@@ -458,6 +442,27 @@ fn Marsh.send(edit self, envelope: Envelope) {
   @network.send(@now, envelope)
 }
 
-fn Marsh.record(edit self, node: NodeId, take happening: Happening) {
+fn Marsh.log_event(edit self, node: NodeId, take happening: Happening) {
   @events.push(Event { at: @now, node, happening })
+}
+
+fn Marsh.log_new_parent(edit self, id: NodeId, parent_before: NodeId?) {
+  if @sensors[id - 1].parent is some(parent) and parent_before != parent.id {
+    @log_event(id, :picked_parent(parent.id))
+  }
+}
+
+fn Marsh.log_lost_parent(edit self, id: NodeId, parent_before: NodeId?) {
+  if parent_before is some(parent) and @sensors[id - 1].parent is none {
+    @log_event(id, :lost_parent(parent))
+  }
+}
+
+// Only a sum gets a verdict.
+fn Marsh.log_verdict(edit self, envelope: Envelope, verdict: Verdict?) {
+  if envelope.message is :sum(sum, _)
+      and verdict is some(given)
+      and events.of_verdict(given, envelope.sender, sum) is some(happening) {
+    @log_event(envelope.receiver, happening)
+  }
 }

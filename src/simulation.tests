@@ -206,7 +206,7 @@ fn Marsh.run_storm(edit self, ticks: Int, edit rng: Rng) -> List<NodeId> {
     if happens(10, edit rng) {
       node = rng.below(@sites.size)
       is_fatal = node != base_id and happens(20, edit rng)
-      if is_fatal and not @has_crashed(node) { dead.push(node) }
+      if is_fatal and not @is_in_outage(node) { dead.push(node) }
       @crash(Crash { node, at: 0, downtime: if is_fatal { 1_000_000 } else { rng.between(1, 60) } })
     }
 
