@@ -3,6 +3,7 @@
 import bitset { BitSet }
 import random { Rng }
 import ./base { Base, Report }
+import ./by_sensor { BySensor }
 import ./events { Event, Happening }
 import ./inbox { Verdict }
 import ./layout { Site, are_neighbors, is_closer_neighbor }
@@ -23,8 +24,8 @@ pub type Marsh {
   network: Network,
   pub readonly rain: Rainfall,  // The current round's.
   base: Base,
-  sensors: List<Sensor> = [],  // These start with sensor 1, as the gauges do.
-  restart_at: List<Tick?>,     // For each node that's in an outage.
+  sensors: BySensor<Sensor> = BySensor { in_order: [] },
+  restart_at: List<Tick?>,  // For each node that's in an outage.
   now: Tick = 0,
   was_down: BitSet = BitSet.new(),
   events: List<Event> = [],
@@ -34,11 +35,11 @@ pub type Marsh {
   claim every envelope: Envelope {
     if @network.carries(envelope) { envelope.message.agrees_with(@rain) }
   }
-  claim every sensor in @sensors { sensor.agrees_with(@rain) }
+  claim every sensor in @sensors.in_order { sensor.agrees_with(@rain) }
 
   // A sensor has a reading to send whenever its gauge gave one.
-  claim every at, sensor in @sensors {
-    sensor.has_reading() == (@rain.reading_of(at + 1) is not none)
+  claim every id in 1..=@sensors.count() {
+    @sensors.at(id).has_reading() == (@rain.reading_of(id) is not none)
   }
 
   // Every sum of the next round is exact when that starts, since there are none yet.
@@ -46,26 +47,26 @@ pub type Marsh {
   claim every envelope: Envelope {
     if @network.carries(envelope) { envelope.message.is_no_later_than(@rain.round) }
   }
-  claim every sensor in @sensors { sensor.round() == @rain.round }
+  claim every sensor in @sensors.in_order { sensor.round() == @rain.round }
 
   // Each sensor's parent is a neighbor that's closer on the map, and not just by its own word.
   // It always knows which one the map names, even after a crash.
   claim layout.is_sound(@sites)
-  claim every at, sensor in @sensors { is_placed(sensor, at + 1, @sites) }
+  claim every id in 1..=@sensors.count() { is_placed(@sensors.at(id), id, @sites) }
   claim every envelope: Envelope {
     if @network.carries(envelope) { fits_map(envelope, @sites) }
   }
 
   // Whoever this round's roll calls count, in a sensor or on the air, is safe from a crash.
-  claim every sensor in @sensors { sensor.roll_call().is_backed_by(@base.saved) }
+  claim every sensor in @sensors.in_order { sensor.roll_call().is_backed_by(@base.saved) }
   claim every envelope: Envelope {
     if @network.carries(envelope) { envelope.message.is_backed_by(@base.saved) }
   }
 
   // A node that's down has lost its memory, and learns nothing until it restarts.
   claim if is_down(base_id, @restart_at, @rain) { @base.remembers_only_saved() }
-  claim every at, sensor in @sensors {
-    if is_down(at + 1, @restart_at, @rain) { sensor.remembers_nothing() }
+  claim every id in 1..=@sensors.count() {
+    if is_down(id, @restart_at, @rain) { @sensors.at(id).remembers_nothing() }
   }
 
   // One that crashed restarts at just the time that was set then, whatever happens in between.
@@ -170,7 +171,7 @@ pub fn Marsh.run_round(edit self, gauges: [Gauge], crashes: [Crash], deadline: T
   }
 
   // No sensor ends the round believing in a reading that the total lacks, from whatever round.
-  claim every sensor in @sensors {
+  claim every sensor in @sensors.in_order {
     every id: Int {
       if sensor.roll_call().counted.has(id) { result.report.sum.contributors.has(id) }
     }
@@ -189,8 +190,7 @@ pub fn Marsh.run_round(edit self, gauges: [Gauge], crashes: [Crash], deadline: T
   // Each sum is sent to its sender's parent of the moment.
   claim before Marsh.send(marsh, envelope) {
     if envelope.message is :sum(_, _) {
-      marsh.sensors.get(envelope.sender - 1) is some(sensor)
-        and sensor.parent?.id == envelope.receiver
+      marsh.sensors.get(envelope.sender) is some(sensor) and sensor.parent?.id == envelope.receiver
     }
   }
 
@@ -240,14 +240,11 @@ fn Marsh.start_round(edit self, gauges: [Gauge]) {
   claim every id: Int { @base.roster.has(id) == (1 <= id <= gauges.size) }
 
   rain = Rainfall { round: @rain.round + 1, gauges }
-  var roster = BitSet.new(), sensors = List<Sensor>()
-  for at in 0..gauges.size {
-    roster.add(at + 1)
-    sensors.push(fresh_sensor(at + 1, @sites, rain))
-  }
+  var roster = BitSet.new()
+  for id in 1..=gauges.size { roster.add(id) }
 
   @base = Base(roster, rain.round)
-  @sensors = sensors
+  @sensors = BySensor.filled_by(gauges.size, id => fresh_sensor(id, @sites, rain))
   @rain = rain
   @was_down.clear()
 }
@@ -289,7 +286,7 @@ fn Marsh.crash(edit self, crash: Crash) {
   if crash.node == base_id {
     @base.crash()
   } else {
-    @sensors[crash.node - 1] = fresh_sensor(crash.node, @sites, @rain)
+    @sensors.at(crash.node) = fresh_sensor(crash.node, @sites, @rain)
   }
 
   @restart_at[crash.node] = @now + crash.downtime
@@ -313,7 +310,7 @@ fn Marsh.step(edit self) {
   }
 
   // No sensor ends a tick with a parent that has gone quiet.
-  claim every sensor in @sensors { not sensor.has_quiet_parent(old @now) }
+  claim every sensor in @sensors.in_order { not sensor.has_quiet_parent(old @now) }
   claim identical(@base.roster, old @base.roster)
 
   for node in 0..@sites.size {
@@ -336,8 +333,8 @@ fn Marsh.step(edit self) {
   if @is_up(base_id) { @tick_base() }
   for id in 1..@sites.size {
     // Each sensor so far has given up a quiet parent, or is down and has none.
-    invariant every at, sensor in @sensors {
-      if at + 1 < id { not sensor.has_quiet_parent(@now) }
+    invariant every other in 1..=@sensors.count() {
+      if other < id { not @sensors.at(other).has_quiet_parent(@now) }
     }
 
     if @is_up(id) { @tick_sensor(id) }
@@ -389,8 +386,8 @@ fn Marsh.deliver(edit self, envelope: Envelope) {
     return
   }
 
-  parent_before = @sensors[receiver - 1].parent?.id
-  verdict = @sensors[receiver - 1].receive(@now, sender, message)
+  parent_before = @sensors.at(receiver).parent?.id
+  verdict = @sensors.at(receiver).receive(@now, sender, message)
   @log_new_parent(receiver, parent_before)
   @log_verdict(envelope, verdict)
 }
@@ -409,8 +406,8 @@ fn Marsh.tick_sensor(edit self, id: NodeId) {
   proved require not is_down(id, @restart_at, @rain)
   claim identical(@base, old @base)
 
-  parent_before = @sensors[id - 1].parent?.id
-  for send in @sensors[id - 1].tick(@now) {
+  parent_before = @sensors.at(id).parent?.id
+  for send in @sensors.at(id).tick(@now) {
     match send {
       :to_neighbors(beacon) => @broadcast(id, beacon)
       :to_parent(receiver, sum) =>
@@ -447,13 +444,13 @@ fn Marsh.log_event(edit self, node: NodeId, take happening: Happening) {
 }
 
 fn Marsh.log_new_parent(edit self, id: NodeId, parent_before: NodeId?) {
-  if @sensors[id - 1].parent is some(parent) and parent_before != parent.id {
+  if @sensors.at(id).parent is some(parent) and parent_before != parent.id {
     @log_event(id, :picked_parent(parent.id))
   }
 }
 
 fn Marsh.log_lost_parent(edit self, id: NodeId, parent_before: NodeId?) {
-  if parent_before is some(parent) and @sensors[id - 1].parent is none {
+  if parent_before is some(parent) and @sensors.at(id).parent is none {
     @log_event(id, :lost_parent(parent))
   }
 }
