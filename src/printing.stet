@@ -1,6 +1,7 @@
 // Prints the lines that src/output.stet words.
 import io
 import ./base { Report }
+import ./by_sensor { BySensor }
 import ./labels { Label }
 import ./layout { Site }
 import ./output
@@ -18,8 +19,11 @@ pub fn warn_of_unusable_parents(sites: [Site], roster: [Text]) {
   }
 }
 
-pub fn print_trace(gauges: [Gauge], outcome: Outcome, roster: [Text]) {
-  for at, gauge in gauges { Console.print(output.reading_line(at + 1, gauge, roster)) }
+pub fn print_trace(gauges: BySensor<Gauge>, outcome: Outcome, roster: [Text]) {
+  for id in 1..=gauges.count() {
+    Console.print(output.reading_line(id, gauges.at(id), roster))
+  }
+
   for event in outcome.events { Console.print(output.event_line(event, roster)) }
   Console.print(output.traffic_line(outcome.traffic))
 }

@@ -1,6 +1,7 @@
 // What the gauges really measured. No node sees more of it than its own reading, and it's what
 // the claims judge every sum against.
 import bitset { BitSet }
+import ./by_sensor { BySensor }
 
 // The base station is node 0, and the sensors are numbered from 1.
 pub type NodeId = Size
@@ -21,20 +22,20 @@ pub fn Gauge.reading(self) -> Reading? {
   if self is :reads(reading) { reading } else { none }
 }
 
-// One round's gauges, starting with sensor 1's.
-pub data Rainfall { round: RoundNumber, gauges: List<Gauge> }
+// One round's gauges.
+pub data Rainfall { round: RoundNumber, gauges: BySensor<Gauge> }
 
 pub spec fn Rainfall.reading_of(self, sensor: Int) -> Reading? {
-  if @gauges.get(sensor - 1) is some(:reads(reading)) { reading } else { none }
+  if @gauges.get(sensor) is some(:reads(reading)) { reading } else { none }
 }
 
 // Goes down the roster, and adds each sensor's reading once if it's in the set.
 pub spec fn Rainfall.total_of(self, sensors: BitSet) -> Int {
-  range_list(0, @gauges.size).sum(at => @share(sensors, at))
+  range_list(1, @gauges.count() + 1).sum(id => @share(sensors, id))
 }
 
-spec fn Rainfall.share(self, sensors: BitSet, at: Int) -> Int {
-  if @reading_of(at + 1) is some(reading) and sensors.has(at + 1) { Int(reading) } else { 0 }
+spec fn Rainfall.share(self, sensors: BitSet, id: Int) -> Int {
+  if @reading_of(id) is some(reading) and sensors.has(id) { Int(reading) } else { 0 }
 }
 
 pub proof fn total_of_one(rain: Rainfall, sensors: BitSet, sensor: NodeId) {
@@ -44,8 +45,8 @@ pub proof fn total_of_one(rain: Rainfall, sensors: BitSet, sensor: NodeId) {
   if rain.reading_of(sensor) is none { return }
 
   // Everyone else's share is 0.
-  spec places = range_list(0, rain.gauges.size)
-  sum_without(places, sensor - 1, at => rain.share(sensors, at))
+  spec roster = range_list(1, rain.gauges.count() + 1)
+  sum_without(roster, sensor - 1, id => rain.share(sensors, id))
 }
 
 pub proof fn total_of_union(rain: Rainfall, left: BitSet, right: BitSet, both: BitSet) {

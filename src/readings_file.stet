@@ -1,4 +1,5 @@
 // Reads the file that --readings names.
+import ./by_sensor { BySensor }
 import ./labels { Label }
 import ./rainfall { Gauge, Reading }
 import ./sheet { Flaw, Sheet }
@@ -6,8 +7,7 @@ import ./sheet { Flaw, Sheet }
 // In tenths of a millimeter.
 const max_reading = 999_999
 
-// The gauges are in the roster's order.
-pub data Round { label: Label, gauges: List<Gauge> }
+pub data Round { label: Label, gauges: BySensor<Gauge> }
 
 pub fn parse(contents: [u8], roster: [Text]) -> List<Round> {
   // Each row is read by the columns that were found for this roster.
@@ -77,7 +77,7 @@ fn repeats_header(cells: [Text], heading: Str, roster: [Text]) -> Bool {
 fn parse_round(row: Sheet, columns: [Int]) -> Round {
   // Each sensor's gauge is what its own column says.
   claim if succeeds {
-    result.gauges.size == columns.size and every at, gauge in result.gauges {
+    result.gauges.count() == columns.size and every at, gauge in result.gauges.in_order {
       row.cells().get(columns[at]) is some(cell) and parse_gauge(cell) == gauge
     }
   }
@@ -91,7 +91,7 @@ fn parse_round(row: Sheet, columns: [Int]) -> Round {
     )
   })
 
-  Round { label, gauges }
+  Round { label, gauges: BySensor { in_order: gauges } }
 }
 
 fn parse_label(row: Sheet) -> Label {

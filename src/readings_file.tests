@@ -26,8 +26,8 @@ const reed_and_pool: List<Text> = ["reed", "pool"]
 test "columns come in any order, and the first is the labels' even if it has a sensor's name" {
   corner = each("", "date", "reed", "\"two\nlines\"")
   expect parse("{corner},pool,reed\ndown,1.5,\n\ndown,down,2\n", reed_and_pool) == [
-    Round { label: "down", gauges: [:blank, :reads(15)] },
-    Round { label: "down", gauges: [:reads(20), :off] },
+    Round { label: "down", gauges: BySensor { in_order: [:blank, :reads(15)] } },
+    Round { label: "down", gauges: BySensor { in_order: [:reads(20), :off] } },
   ]
 }
 

@@ -1,5 +1,6 @@
 // Why a sensor is missing. This looks back at a round that's over, so it can't change a total.
 import bitset { BitSet }
+import ./by_sensor { BySensor }
 import ./chains { has_chain }
 import ./layout { Site }
 import ./rainfall { Gauge, NodeId, base_id }
@@ -20,11 +21,11 @@ pub spec fn Reason.is_true_of(
   self,
   sensor: Int,
   sites: [Site],
-  gauges: [Gauge],
+  gauges: BySensor<Gauge>,
   was_down: BitSet,
 ) -> Bool {
   match self {
-    :no_reading => gauges.get(sensor - 1) is some(:blank)
+    :no_reading => gauges.get(sensor) is some(:blank)
     :out_of_reach => not has_chain(sensor, sites, BitSet.new())
     :down => was_down.has(sensor)
     :cut_off => not has_chain(sensor, sites, was_down)
@@ -37,7 +38,7 @@ pub spec fn Reason.is_true_of(
 pub fn explain(
   missing: [NodeId],
   sites: [Site],
-  gauges: [Gauge],
+  gauges: BySensor<Gauge>,
   was_down: BitSet,
 ) -> List<Absence> {
   proved require layout.is_sound(sites)
@@ -56,7 +57,7 @@ pub fn explain(
   any_chain = chains.shortest(sites, BitSet.new())
   working_chain = chains.shortest(sites, was_down)
   missing.map(sensor => {
-    reason: Reason = if gauges[sensor - 1] is :blank {
+    reason: Reason = if gauges.at(sensor) is :blank {
       :no_reading
     } else if any_chain[sensor] is none {
       :out_of_reach

@@ -8,8 +8,8 @@ fn reason_of(sensor: NodeId, gauge: Gauge, was_down: [NodeId]) -> Reason {
     Site { distance: 3, neighbors: [] },
   ]
 
-  var gauges = List.filled(4, Gauge.reads(0))
-  gauges[sensor - 1] = gauge
+  var gauges = BySensor.filled_by(4, _ => Gauge.reads(0))
+  gauges.at(sensor) = gauge
   explain([sensor], sites, gauges, BitSet.of(was_down))[0].reason
 }
 

@@ -1,6 +1,7 @@
 // Helpers for the tests of the nodes' rules, and of whole marshes.
 import bitset { BitSet }
 import random { Rng }
+import ./by_sensor { BySensor }
 import ./layout { Site }
 import ./messages { RollCall }
 import ./network { happens }
@@ -11,7 +12,9 @@ import ./sums { Sum }
 // sensor was counted.
 pub fn reading_of(sensor: NodeId) -> Reading { Reading(10.pow(sensor - 1)) }
 
-pub fn gauges_of(amounts: [Reading]) -> List<Gauge> { amounts.map(amount => :reads(amount)) }
+pub fn gauges_of(amounts: [Reading]) -> BySensor<Gauge> {
+  BySensor { in_order: amounts.map(amount => :reads(amount)) }
+}
 
 pub fn sum_of(sensors: [NodeId], round: RoundNumber = 1) -> Sum {
   var sum = Sum.empty(round)

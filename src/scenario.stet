@@ -1,5 +1,6 @@
 // Makes up each round's readings and crashes.
 import random { Rng }
+import ./by_sensor { BySensor }
 import ./network { Percent, Ticks, happens }
 import ./rainfall { Gauge, Reading }
 import ./simulation { Crash }
@@ -9,9 +10,11 @@ const heaviest_shower = 200
 
 // One shower falls on the whole marsh, and each gauge catches within half of its strength either
 // way.
-pub fn make_readings(sensors: Size, edit rng: Rng) -> List<Gauge> {
+pub fn make_readings(sensors: Size, edit rng: Rng) -> BySensor<Gauge> {
   strength = rng.between(0, heaviest_shower)
-  List.filled_by(sensors, _ => :reads(Reading(strength + rng.between(-strength / 2, strength / 2))))
+  BySensor.filled_by(sensors, _ => {
+    :reads(Reading(strength + rng.between(-strength / 2, strength / 2)))
+  })
 }
 
 // Each node, including the base station, has this chance of crashing at some time in the round.

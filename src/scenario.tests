@@ -12,7 +12,10 @@ type Few = Int where 1 <= it <= 30
 // The checks of totals, here and in test/audit.sh, can only catch a wrong sum if readings differ.
 test "made-up readings differ between gauges and between rounds, and are seldom 0" {
   var rng = random.new(1)
-  rounds = List.filled_by(200, _ => make_readings(20, edit rng).filter_map(each => each.reading()))
+  rounds = List.filled_by(200, _ => {
+    make_readings(20, edit rng).in_order.filter_map(each => each.reading())
+  })
+
   expect rounds.all(readings => readings.size == 20)
   expect rounds.count(readings => not readings.has(0)) >= 190
   expect rounds.count(readings => Set.of(readings).size >= 10) >= 160
@@ -41,15 +44,16 @@ test "crashes come at any time in the round, and last for any time up to the lon
 
 // Each gauge reads its own power of two, and another in the next round. So a total says whose
 // readings are in it, whatever `make_readings` does.
-fn telltale_readings(sensors: Few, round: Int) -> List<Gauge> {
-  List.filled_by(sensors, at => :reads(Reading(1 << ((at + round) % 32))))
+fn telltale_readings(sensors: Few, round: Int) -> BySensor<Gauge> {
+  BySensor.filled_by(sensors, id => :reads(Reading(1 << ((id - 1 + round) % 32))))
 }
 
-fn expect_exact(report: Report, readings: [Gauge]) {
+fn expect_exact(report: Report, readings: BySensor<Gauge>) {
   claimed = report.sum.contributors.list()
   expect report.sum.total
-    == claimed.sum(id => Int(readings[id - 1].reading() else panic("it has no reading")))
-  expect (claimed + report.missing.list()).sorted() == List.filled_by(readings.size, at => at + 1)
+    == claimed.sum(id => Int(readings.at(id).reading() else panic("it has no reading")))
+  expect (claimed + report.missing.list()).sorted()
+    == List.filled_by(readings.count(), at => at + 1)
 }
 
 test "whatever fails, each total is exact, and each parent is a closer neighbor" (
@@ -125,10 +129,10 @@ test "on a crowded map, just the sensors with a reading and a working chain are 
   var gauges = telltale_readings(sensors, 1), blank = List<NodeId>(), off = List<NodeId>()
   for id in 1..=sensors {
     if happens(20, edit rng) {
-      gauges[id - 1] = :blank
+      gauges.at(id) = :blank
       blank.push(id)
     } else if happens(20, edit rng) {
-      gauges[id - 1] = :off
+      gauges.at(id) = :off
       off.push(id)
     }
   }
@@ -155,7 +159,7 @@ test "who's counted doesn't depend on what the gauges read, even if they're dry"
   crashes = make_crashes(sensors, 50, 60, 200, edit rng)
 
   soaked = wet.run_round(telltale_readings(sensors, 1), crashes, 200)
-  parched = dry.run_round(List.filled(sensors, :reads(0)), crashes, 200)
+  parched = dry.run_round(BySensor.filled_by(sensors, _ => :reads(0)), crashes, 200)
   expect parched.report.sum.total == 0
   expect parched.report.missing.list() == soaked.report.missing.list()
   expect parched.events.map(event => (event.at, event.node))
@@ -164,7 +168,7 @@ test "who's counted doesn't depend on what the gauges read, even if they're dry"
 
 test "in a storm sums really overlap, and everyone is still counted once" {
   // Each sensor reads its own power of two.
-  readings = List.filled_by(30, at => Gauge.reads(Reading(1 << at)))
+  readings = BySensor.filled_by(30, id => Gauge.reads(Reading(1 << (id - 1))))
   var rng = random.new(7), overlaps = 0
   faults = Faults { loss: 60, repeat: 30, late: 5, delay: 8, late_by: 200 }
   var marsh = Marsh(grid.scatter(30, edit rng), faults, random.new(8))

@@ -99,12 +99,12 @@ spec fn fits_map(envelope: Envelope, sites: [Site]) -> Bool {
 
 spec fn is_down(node: Int, restart_at: [Tick?], rain: Rainfall) -> Bool {
   (0 <= node < restart_at.size and restart_at[node] is not none)
-    or rain.gauges.get(node - 1) is some(:off)
+    or rain.gauges.get(node) is some(:off)
 }
 
 // It's off in the round that begins at `start`, or an earlier outage runs on into that round.
-spec fn starts_down(node: Int, restart_at: Tick?, start: Tick, gauges: [Gauge]) -> Bool {
-  gauges.get(node - 1) is some(:off) or (restart_at is some(restart) and restart > start)
+spec fn starts_down(node: Int, restart_at: Tick?, start: Tick, gauges: BySensor<Gauge>) -> Bool {
+  gauges.get(node) is some(:off) or (restart_at is some(restart) and restart > start)
 }
 
 // It has a crash before this tick of the round. One on the very tick of its restart is skipped.
@@ -127,15 +127,20 @@ pub fn Marsh.new(sites: [Site], faults: Faults, take rng: Rng) -> Marsh {
   Marsh {
     sites,
     network: Network(faults, rng),
-    rain: Rainfall { round: 0, gauges: [] },
+    rain: Rainfall { round: 0, gauges: BySensor { in_order: [] } },
     base: Base(BitSet.new(), 0),
     restart_at: List.filled(sites.size, none),
   }
 }
 
 // Runs the next round until its deadline, with one gauge for each sensor.
-pub fn Marsh.run_round(edit self, gauges: [Gauge], crashes: [Crash], deadline: Ticks) -> Outcome {
-  require gauges.size == @sites.size - 1
+pub fn Marsh.run_round(
+  edit self,
+  gauges: BySensor<Gauge>,
+  crashes: [Crash],
+  deadline: Ticks,
+) -> Outcome {
+  require gauges.count() == @sites.size - 1
 
   // The round runs to its deadline, and no further.
   claim @now == old @now + deadline
@@ -150,7 +155,7 @@ pub fn Marsh.run_round(edit self, gauges: [Gauge], crashes: [Crash], deadline: T
   claim every id: Int {
     is_claimed = result.report.sum.contributors.has(id)
     is_missing = result.report.missing.has(id)
-    if 1 <= id <= gauges.size {
+    if 1 <= id <= gauges.count() {
       is_claimed != is_missing
     } else {
       not is_claimed and not is_missing
@@ -158,9 +163,9 @@ pub fn Marsh.run_round(edit self, gauges: [Gauge], crashes: [Crash], deadline: T
   }
 
   // A gauge that's blank or off is named as missing, and isn't counted, even as 0.
-  claim every at, gauge in gauges {
-    if gauge is :blank | :off {
-      result.report.missing.has(at + 1) and not result.report.sum.contributors.has(at + 1)
+  claim every id in 1..=gauges.count() {
+    if gauges.at(id) is :blank | :off {
+      result.report.missing.has(id) and not result.report.sum.contributors.has(id)
     }
   }
 
@@ -234,17 +239,17 @@ pub fn Marsh.run_round(edit self, gauges: [Gauge], crashes: [Crash], deadline: T
   }
 }
 
-fn Marsh.start_round(edit self, gauges: [Gauge]) {
+fn Marsh.start_round(edit self, gauges: BySensor<Gauge>) {
   claim @rain.round == old @rain.round + 1 and @rain.gauges == gauges
   claim every node: Int { not @was_down.has(node) }
-  claim every id: Int { @base.roster.has(id) == (1 <= id <= gauges.size) }
+  claim every id: Int { @base.roster.has(id) == (1 <= id <= gauges.count()) }
 
   rain = Rainfall { round: @rain.round + 1, gauges }
   var roster = BitSet.new()
-  for id in 1..=gauges.size { roster.add(id) }
+  for id in 1..=gauges.count() { roster.add(id) }
 
   @base = Base(roster, rain.round)
-  @sensors = BySensor.filled_by(gauges.size, id => fresh_sensor(id, @sites, rain))
+  @sensors = BySensor.filled_by(gauges.count(), id => fresh_sensor(id, @sites, rain))
   @rain = rain
   @was_down.clear()
 }
@@ -254,7 +259,7 @@ fn fresh_sensor(id: NodeId, sites: [Site], rain: Rainfall) -> Sensor {
   claim is_placed(result, id, sites)
   claim result.has_reading() == (rain.reading_of(id) is not none)
 
-  Sensor(id, sites[id].distance, sites[id].named_parent, rain.round, rain.gauges[id - 1].reading())
+  Sensor(id, sites[id].distance, sites[id].named_parent, rain.round, rain.gauges.at(id).reading())
 }
 
 fn Marsh.crash_all(edit self, crashes: [Crash]) {
@@ -362,7 +367,7 @@ fn Marsh.note_who_is_down(edit self) {
 fn Marsh.is_in_outage(self, node: NodeId) -> Bool { @restart_at[node] is not none }
 
 fn Marsh.is_up(self, node: NodeId) -> Bool {
-  not @is_in_outage(node) and (node == base_id or @rain.gauges[node - 1] is not :off)
+  not @is_in_outage(node) and (node == base_id or @rain.gauges.at(node) is not :off)
 }
 
 fn Marsh.deliver(edit self, envelope: Envelope) {

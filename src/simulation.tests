@@ -16,7 +16,7 @@ fn diamond(faults: Faults = Faults {}, named_by_three: NodeId? = none) -> Marsh 
 }
 
 // Each digit of a total says how many times one sensor was counted.
-const digits: List<Gauge> = [:reads(1), :reads(10), :reads(100), :reads(1000)]
+const digits: BySensor<Gauge> = gauges_of([1, 10, 100, 1000])
 
 fn Outcome.total_and_missing(self) -> (Int, List<NodeId>) {
   (@report.sum.total, @report.missing.list())
@@ -118,9 +118,9 @@ test "a dead sensor is missing, with those that it cuts off, until it restarts" 
   expect marsh.run_round(digits, [], 100).total_and_missing() == (1111, [])
 }
 
-fn digits_but(sensor: NodeId, gauge: Gauge) -> List<Gauge> {
+fn digits_but(sensor: NodeId, gauge: Gauge) -> BySensor<Gauge> {
   var gauges = copy digits
-  gauges[sensor - 1] = gauge
+  gauges.at(sensor) = gauge
   gauges
 }
 
@@ -246,16 +246,10 @@ test "on any map, once any storm settles, everyone with a chain of live parents 
 
   // The first round leaves its own stragglers on the air.
   var marsh = Marsh(sites, faults, random.stream(seed, 1))
-  _ = marsh.run_round(List.filled(sites.size - 1, :reads(1 << 20)), [], 100)
+  _ = marsh.run_round(BySensor.filled_by(ids.size, _ => :reads(1 << 20)), [], 100)
 
-  marsh.start_round(List.filled_by(sites.size - 1, at => {
-    if off.has(at + 1) {
-      :off
-    } else if blank.has(at + 1) {
-      :blank
-    } else {
-      :reads(Reading(1 << at))
-    }
+  marsh.start_round(BySensor.filled_by(ids.size, id => {
+    if off.has(id) { :off } else if blank.has(id) { :blank } else { :reads(Reading(1 << (id - 1))) }
   }))
 
   dead = marsh.run_storm(rng.below(150), edit rng)
