@@ -1,5 +1,6 @@
 // The marsh that a run takes place in: the user's own map, or else a made-up one.
 import cli
+import ./by_sensor { BySensor }
 import ./chains
 import ./grid
 import ./layout { Site }
@@ -11,21 +12,21 @@ import ./seeds { Stream }
 import ./sheet { Flaw }
 
 pub type Ground {
-  pub readonly roster: List<Text>,  // The sensors' names, starting with sensor 1's.
+  pub readonly roster: BySensor<Text>,  // The sensors' names.
   pub readonly sites: List<Site>,
   pub readonly deadline: Ticks,  // How long each round lasts here.
 }
-  claim layout.is_sound(@sites) and @sites.size == @roster.size + 1
+  claim layout.is_sound(@sites) and @sites.size == @roster.count() + 1
 
 pub fn lay_out(options: Options) -> Ground {
   claim if succeeds and options.map is none {
-    result.roster.size == (options.sensors else default_sensors)
+    result.roster.count() == (options.sensors else default_sensors)
   }
 
   claim if succeeds and options.map is not none {
     last map_file.parse(_, meters) returned map
       and meters == (options.range else default_range)
-      and result.roster == map.roster
+      and result.roster.in_order == map.roster
       and result.sites
         == layout.sites_of_map(map.points, map.named_parents, options.range else default_range)
   }
@@ -46,14 +47,14 @@ fn read_map(file: cli.File, options: Options) -> Ground {
 
   sites = layout.sites_of_map(map.points, map.named_parents, range)
   deadline = options.deadline else default_deadline(chains.depth(sites))
-  Ground { roster: map.roster, sites, deadline }
+  Ground { roster: BySensor { in_order: map.roster }, sites, deadline }
 }
 
 fn make_up(options: Options) -> Ground {
   sensors = options.sensors else default_sensors
   var rng = Stream.map.rng(options.seed)
   Ground {
-    roster: List.filled_by(sensors, at => "{at + 1}"),
+    roster: BySensor.filled_by(sensors, id => "{id}"),
     sites: grid.scatter(sensors, edit rng),
     deadline: options.deadline else default_deadline(grid.width_for(sensors)),
   }

@@ -1,6 +1,7 @@
-// The words that the command prints. A `roster` has the sensors' names, starting with sensor 1's.
+// The words that the command prints. A `roster` has the sensors' names.
 import bitset { BitSet }
 import ./base { Report }
+import ./by_sensor { BySensor }
 import ./events { Event, Happening }
 import ./labels { Label }
 import ./network { Traffic }
@@ -8,7 +9,7 @@ import ./rainfall { Gauge, NodeId, base_id }
 import ./reasons { Absence }
 import ./routes { UnusableParent }
 
-pub fn report_line(label: Label, report: Report, roster: [Text]) -> Text {
+pub fn report_line(label: Label, report: Report, roster: BySensor<Text>) -> Text {
   counted = report.sum.count()
   size = counted + report.missing.count()
   share = "{counted} of {size} {if size == 1 { "sensor" } else { "sensors" }}"
@@ -21,18 +22,18 @@ pub fn report_line(label: Label, report: Report, roster: [Text]) -> Text {
   "round {label}: {millimeters(report.sum.total)} mm from {share}, {status}"
 }
 
-pub fn reason_line(absence: Absence, roster: [Text]) -> Text {
-  "  {roster[absence.sensor - 1]}: {absence.reason.words}"
+pub fn reason_line(absence: Absence, roster: BySensor<Text>) -> Text {
+  "  {roster.at(absence.sensor)}: {absence.reason.words}"
 }
 
-pub fn reading_line(sensor: NodeId, gauge: Gauge, roster: [Text]) -> Text {
+pub fn reading_line(sensor: NodeId, gauge: Gauge, roster: BySensor<Text>) -> Text {
   match gauge {
     :reads(reading) => "  {name(sensor, roster)} reads {millimeters(reading)} mm"
     :blank | :off => "  {name(sensor, roster)} has no reading"
   }
 }
 
-pub fn event_line(event: Event, roster: [Text]) -> Text {
+pub fn event_line(event: Event, roster: BySensor<Text>) -> Text {
   "  tick {event.at}: {name(event.node, roster)} {describe(event.happening, roster)}"
 }
 
@@ -41,13 +42,13 @@ pub fn traffic_line(traffic: Traffic) -> Text {
   "  messages: {sent} sent, {lost} lost, {repeated} repeated, {late} late"
 }
 
-pub fn unusable_parent_warning(unusable: UnusableParent, roster: [Text]) -> Text {
+pub fn unusable_parent_warning(unusable: UnusableParent, roster: BySensor<Text>) -> Text {
   UnusableParent { sensor, parent, obstacle } = unusable
   "warning: {name(sensor, roster)} won't take {name(parent, roster)} as its parent,"
     + " since {obstacle.words}"
 }
 
-fn describe(happening: Happening, roster: [Text]) -> Text {
+fn describe(happening: Happening, roster: BySensor<Text>) -> Text {
   match happening {
     :crashed => "crashes"
     :restarted => "restarts"
@@ -61,12 +62,12 @@ fn describe(happening: Happening, roster: [Text]) -> Text {
   }
 }
 
-fn name(node: NodeId, roster: [Text]) -> Text {
-  if node == base_id { "the base" } else { "sensor {roster[node - 1]}" }
+fn name(node: NodeId, roster: BySensor<Text>) -> Text {
+  if node == base_id { "the base" } else { "sensor {roster.at(node)}" }
 }
 
-fn names(sensors: BitSet, roster: [Text]) -> Text {
-  sensors.list().map(id => roster[id - 1]).join(" ")
+fn names(sensors: BitSet, roster: BySensor<Text>) -> Text {
+  sensors.list().map(id => roster.at(id)).join(" ")
 }
 
 fn millimeters(tenths: Int) -> Text {

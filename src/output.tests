@@ -1,6 +1,6 @@
 import ./samples { sum_of }
 
-fn numbers(sensors: Size) -> List<Text> { List.filled_by(sensors, at => "{at + 1}") }
+fn numbers(sensors: Size) -> BySensor<Text> { BySensor.filled_by(sensors, id => "{id}") }
 
 fn line_for(counted: [NodeId], missing: [NodeId]) -> Text {
   report_line(

@@ -11,7 +11,7 @@ import ./routes
 import ./simulation { Outcome }
 
 // Otherwise the run would pass for a trial of routes that were never taken.
-pub fn warn_of_unusable_parents(sites: [Site], roster: [Text]) {
+pub fn warn_of_unusable_parents(sites: [Site], roster: BySensor<Text>) {
   proved require layout.is_sound(sites)
 
   for unusable in routes.unusable_parents(sites) {
@@ -19,7 +19,7 @@ pub fn warn_of_unusable_parents(sites: [Site], roster: [Text]) {
   }
 }
 
-pub fn print_trace(gauges: BySensor<Gauge>, outcome: Outcome, roster: [Text]) {
+pub fn print_trace(gauges: BySensor<Gauge>, outcome: Outcome, roster: BySensor<Text>) {
   for id in 1..=gauges.count() {
     Console.print(output.reading_line(id, gauges.at(id), roster))
   }
@@ -28,13 +28,13 @@ pub fn print_trace(gauges: BySensor<Gauge>, outcome: Outcome, roster: [Text]) {
   Console.print(output.traffic_line(outcome.traffic))
 }
 
-pub fn print_report(label: Label, report: Report, roster: [Text]) {
+pub fn print_report(label: Label, report: Report, roster: BySensor<Text>) {
   claim io.printed() == "{output.report_line(label, report, roster)}\n".bytes
 
   Console.print(output.report_line(label, report, roster))
 }
 
-pub fn print_reasons(absences: [Absence], roster: [Text]) {
+pub fn print_reasons(absences: [Absence], roster: BySensor<Text>) {
   claim io.printed()
     == absences.flat_map(absence => "{output.reason_line(absence, roster)}\n".bytes)
 

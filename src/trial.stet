@@ -22,7 +22,7 @@ pub fn run(options: Options, ground: Ground, weather: Weather) {
   }
 
   claim before scenario.make_crashes(count, chance, max_downtime, length, _) {
-    count == ground.roster.size
+    count == ground.roster.count()
       and chance == options.crash
       and max_downtime == options.downtime
       and length == ground.deadline
@@ -79,12 +79,12 @@ pub fn run(options: Options, ground: Ground, weather: Weather) {
   var marsh = Marsh(sites, faults, Stream.network.rng(seed))
 
   var done: Size = 0
-  while weather.round_after(done, roster.size, edit rain_rng) is some(Round { label, gauges }) {
+  while weather.round_after(done, roster.count(), edit rain_rng) is some(Round { label, gauges }) {
     invariant done <= weather.round_count()
     invariant Marsh.run_round.calls.size == done and print_report.calls.size == done
     invariant print_reasons.calls.size == if options.why { done } else { 0 }
 
-    crashes = scenario.make_crashes(roster.size, crash, downtime, deadline, edit crash_rng)
+    crashes = scenario.make_crashes(roster.count(), crash, downtime, deadline, edit crash_rng)
     outcome = marsh.run_round(gauges, crashes, deadline)
     if options.trace { print_trace(gauges, outcome, roster) }
     print_report(label, outcome.report, roster)

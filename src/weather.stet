@@ -1,5 +1,6 @@
 // Where each round's readings come from: the user's own file, or else made-up showers.
 import random { Rng }
+import ./by_sensor { BySensor }
 import ./options { Options, Rounds, default_rounds }
 import ./readings_file { Round }
 import ./refusals { Refusal, read_or_refuse }
@@ -16,7 +17,7 @@ pub spec fn Weather.round_count(self) -> Int {
   }
 }
 
-pub fn load_weather(options: Options, roster: [Text]) -> Weather {
+pub fn load_weather(options: Options, roster: BySensor<Text>) -> Weather {
   claim if succeeds {
     match result {
       :made_up(rounds) =>
@@ -26,11 +27,13 @@ pub fn load_weather(options: Options, roster: [Text]) -> Weather {
   }
 
   claim if succeeds and result is :measured(rows) {
-    last readings_file.parse(_, names) returned parsed and names == roster and parsed == rows
+    last readings_file.parse(_, names) returned parsed
+      and names == roster.in_order
+      and parsed == rows
   }
 
   file = options.readings else return :made_up(options.rounds else default_rounds)
-  rows = readings_file.parse(read_or_refuse(file), roster) catch Flaw(flaw) {
+  rows = readings_file.parse(read_or_refuse(file), roster.in_order) catch Flaw(flaw) {
     fail Refusal.flawed(file.text(), flaw)
   }
 
