@@ -45,6 +45,7 @@ pub fn Weather.round_after(self, done: Size, sensors: Size, edit rng: Rng) -> Ro
   match self {
     :measured(rows) => rows.get(done)
     :made_up(rounds) if done < rounds => Round {
+      // allow(slow-guard): checking this label only goes over a number's few digits.
       label: "{done + 1}",
       gauges: scenario.make_readings(sensors, edit rng),
     }
