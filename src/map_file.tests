@@ -1,3 +1,5 @@
+import ./samples { refusal_of }
+
 test "the base may come anywhere, and the roster keeps the file's order" {
   map = parse("name,x,y\nz-9,10000000,-10000000\nbase,1,2\n\nBase,+3,-04\nA_b,0,0", 200)
   expect map.roster == ["z-9", "Base", "A_b"]
@@ -10,12 +12,9 @@ test "quotes, CRLF and a byte order mark make no difference" {
     == parse("name,x,y\nbase,0,0\na,5,6\n", 200)
 }
 
-fn refusal(contents: [u8]) -> (Size?, Text) {
-  _ = parse(contents, 200) catch e { return (e.line, e.problem) }
-  panic("it was accepted")
-}
+fn map_refusal(contents: [u8]) -> (Size?, Text) { refusal_of(() => parse(contents, 200)) }
 
-test refusal {
+test map_refusal {
   ""                                     => (none, "the file is empty")
   "name,x,y\n"                           => (none, "there's no row named base")
   "name,x,y\na,0,0\n"                    => (none, "there's no row named base")
@@ -29,18 +28,19 @@ test refusal {
   "name,x,y\nbase,0,0\n\"a,0,0\nb,0,0\n" => (3, "a quote isn't closed")
 }
 
-expect refusal(concat(["name,x,y\nbase,0,0\na", [0xe9], ",0,0\n"])) == (3, "the text isn't UTF-8")
+expect map_refusal(concat(["name,x,y\nbase,0,0\na", [0xe9], ",0,0\n"]))
+  == (3, "the text isn't UTF-8")
 
 test "a bad name is refused" {
   name = each("", "a b", " a", "é", "a.b", "a\nb")
-  expect refusal("name,x,y\nbase,0,0\n\"{name}\",0,0\n")
+  expect map_refusal("name,x,y\nbase,0,0\n\"{name}\",0,0\n")
     == (3, "a name has to be made of ASCII letters, digits, - and _, but this is \"{name}\"")
 }
 
 test "a bad position is refused" {
   cell = each("", "1.0", " 1", "1e3", "1_0", "0x1", "10000001", "-10000001", "99999999999999999999")
   row = each("a,{cell},0", "a,0,{cell}")
-  expect refusal("name,x,y\nbase,0,0\n{row}\n")
+  expect map_refusal("name,x,y\nbase,0,0\n{row}\n")
     == (3, "a position has to be whole meters, from -10000000 to 10000000, but this is \"{cell}\"")
 }
 
@@ -62,5 +62,5 @@ test "a bad parent cell is refused at its own row" {
     ("base,0,0,base\na,0,0,", 2, "the base can't have a parent"),
   )
 
-  expect refusal("name,x,y,parent\n{rows}\n") == (line, problem)
+  expect map_refusal("name,x,y,parent\n{rows}\n") == (line, problem)
 }

@@ -1,3 +1,5 @@
+import ./samples { refusal_of }
+
 test parse_gauge {
   ""        => :blank
   "down"    => :off
@@ -31,12 +33,11 @@ test "columns come in any order, and the first is the labels' even if it has a s
   ]
 }
 
-fn refusal(contents: Str) -> (Size?, Text) {
-  _ = parse(contents, reed_and_pool) catch e { return (e.line, e.problem) }
-  panic("it was accepted")
+fn readings_refusal(contents: Str) -> (Size?, Text) {
+  refusal_of(() => parse(contents, reed_and_pool))
 }
 
-test refusal {
+test readings_refusal {
   "date,reed,pool\n"                 => (none, "there's no round")
   "date\nMon"                        => (1, "there's no column for reed, pool")
   "reed,pool\n1,2"                   => (1, "there's no column for reed")
@@ -86,7 +87,7 @@ test "a label is kept as it is, unless it holds a control character or a byte or
     label = "{before}{c}{after}"
     contents = "date,reed,pool\n\"{label.replace("\"", "\"\"")}\",1,2\n"
     if (code <= 0x1f and code != 9) or 0x7f <= code <= 0x9f or code == 0xfeff {
-      expect refusal(contents).0 == 2
+      expect readings_refusal(contents).0 == 2
     } else {
       expect parse(contents, reed_and_pool).map(round => round.label) == [label]
     }

@@ -1,4 +1,4 @@
-// Helpers for the tests of the nodes' rules, and of whole marshes.
+// Helpers for the tests of the nodes' rules, of whole marshes and of the files.
 import bitset { BitSet }
 import random { Rng }
 import ./by_sensor { BySensor }
@@ -6,6 +6,7 @@ import ./layout { Site }
 import ./messages { RollCall }
 import ./network { happens }
 import ./rainfall { Gauge, NodeId, Reading, RoundNumber, base_id }
+import ./sheet { Flaw }
 import ./sums { Sum }
 
 // Sensor 1 reads 1, sensor 2 reads 10, and so on, so each digit of a total says how many times one
@@ -61,4 +62,10 @@ pub fn cut_off(sites: [Site], dead: [NodeId]) -> List<Int> {
   }
 
   ids.filter(id => not connected.has(id))
+}
+
+// Returns the line and the problem for which `read_file` refuses a file.
+pub fn refusal_of<T>(read_file: fn() -> T fails Flaw) -> (Size?, Text) {
+  _ = read_file() catch flaw { return (flaw.line, flaw.problem) }
+  panic("it was accepted")
 }

@@ -1,13 +1,11 @@
+import ./samples { refusal_of }
+
 // Returns the line at which the file is refused.
 fn blamed_line(contents: [u8]) -> Size? {
-  {
+  refusal_of(() => {
     var rows = Sheet(contents)
     while rows.next() {}
-  } catch e {
-    return e.line
-  }
-
-  panic("it was accepted")
+  }).0
 }
 
 // What comes before the row that's at fault. With no row there, that one is the header.

@@ -1,6 +1,7 @@
 #!/bin/sh
 # Runs the built program, and checks each total that it prints against the readings in its trace.
 set -eu
+. "$(dirname "$0")/helpers.sh"
 
 # The arguments are the number of rounds, the number of sensors, and then more options.
 audit() {
@@ -32,10 +33,6 @@ audit() {
       exit failed || rounds != expected_rounds
     }
   ' out
-}
-
-expect_text() {
-  grep -qF -- "$1" out || { echo "the output never says '$1'"; exit 1; }
 }
 
 # A storm, in which every kind of trouble has to come up. Only about 1 round in 200 is complete.

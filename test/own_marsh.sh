@@ -1,6 +1,7 @@
 #!/bin/sh
 # Runs the built program on large maps, and checks what it prints against the file of readings.
 set -eu
+. "$(dirname "$0")/helpers.sh"
 
 # Writes a grid with this many sensors, columns and meters between neighbors, and this many rounds.
 # Every tenth gauge is empty, and from round 2 on, so is another in each ten, or else it's down.
@@ -66,10 +67,6 @@ audit() {
     }
     END { exit failed || explained != missing || rounds != rows - 1 }
   ' rain.csv out
-}
-
-expect_text() {
-  grep -qF -- "$1" out || { echo "the output never says '$1'"; exit 1; }
 }
 
 # Years of records in a storm, in which every reason but "out of reach" has to come up.
