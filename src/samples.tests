@@ -10,8 +10,15 @@ import ./sheet { Flaw }
 import ./sums { Sum }
 
 // Sensor 1 reads 1, sensor 2 reads 10, and so on, so each digit of a total says how many times one
-// sensor was counted.
-pub fn reading_of(sensor: NodeId) -> Reading { Reading(10.pow(sensor - 1)) }
+// sensor was counted. A reading only has room for 10 such digits, but for 32 in radix 2. `shift`
+// moves each sensor on by so many digits, to tell one round's readings from another's.
+pub fn telltale_reading(sensor: NodeId, radix: Int = 10, shift: Int = 0) -> Reading {
+  Reading(radix.pow((sensor - 1 + shift) % 32))
+}
+
+pub fn telltale_gauges(sensors: Size, radix: Int = 10, shift: Int = 0) -> BySensor<Gauge> {
+  BySensor.filled_by(sensors, id => :reads(telltale_reading(id, radix, shift)))
+}
 
 pub fn gauges_of(amounts: [Reading]) -> BySensor<Gauge> {
   BySensor { in_order: amounts.map(amount => :reads(amount)) }
@@ -19,7 +26,10 @@ pub fn gauges_of(amounts: [Reading]) -> BySensor<Gauge> {
 
 pub fn sum_of(sensors: [NodeId], round: RoundNumber = 1) -> Sum {
   var sum = Sum.empty(round)
-  for sensor in sensors { sum.merge(Sum.of_reading(round, sensor, reading_of(sensor))) }
+  for sensor in sensors {
+    sum.merge(Sum.of_reading(round, sensor, telltale_reading(sensor)))
+  }
+
   sum
 }
 
@@ -49,8 +59,9 @@ pub fn name_parents(edit sites: List<Site>, edit rng: Rng) {
   }
 }
 
-// The sensors that have no chain of live, ever closer neighbors to the base station.
-pub fn cut_off(sites: [Site], dead: [NodeId]) -> List<Int> {
+// The sensors that are dead, or have no chain of live, ever closer neighbors to the base station.
+// --why would call each of them down, cut off or out of reach.
+pub fn disconnected(sites: [Site], dead: [NodeId]) -> List<Int> {
   ids = List.filled_by(sites.size, id => id)
   var connected = Set.of([base_id])
   for id in ids.sorted_by(each => sites[each].distance) {

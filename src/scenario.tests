@@ -4,7 +4,7 @@ import ./grid
 import ./layout { Point }
 import ./network { Faults }
 import ./rainfall { NodeId, base_id }
-import ./samples { cut_off, name_parents }
+import ./samples { disconnected, name_parents, telltale_gauges }
 import ./simulation { Marsh }
 
 type Few = Int where 1 <= it <= 30
@@ -42,12 +42,6 @@ test "crashes come at any time in the round, and last for any time up to the lon
   expect downtimes[0] <= 1 + longest / 50 and longest - longest / 50 <= downtimes[499] <= longest
 }
 
-// Each gauge reads its own power of two, and another in the next round. So a total says whose
-// readings are in it, whatever `make_readings` does.
-fn telltale_readings(sensors: Few, round: Int) -> BySensor<Gauge> {
-  BySensor.filled_by(sensors, id => :reads(Reading(1 << ((id - 1 + round) % 32))))
-}
-
 fn expect_exact(report: Report, readings: BySensor<Gauge>) {
   claimed = report.sum.contributors.list()
   expect report.sum.total
@@ -76,7 +70,7 @@ test "whatever fails, each total is exact, and each parent is a closer neighbor"
     readings = if round <= 3 {
       make_readings(sensors, edit rng)
     } else {
-      telltale_readings(sensors, round)
+      telltale_gauges(sensors, radix: 2, shift: round)
     }
 
     crashes = make_crashes(sensors, crash, 60, deadline, edit rng)
@@ -113,7 +107,7 @@ test "once the crashes stop, only the dead and the cut off are missing" (
   readings = make_readings(sensors, edit rng)
   report = marsh.run_round(readings, crashes, 1000).report
   expect_exact(report, readings)
-  expect report.missing.list() == cut_off(sites, dead)
+  expect report.missing.list() == disconnected(sites, dead)
 }
 
 test "on a crowded map, just the sensors with a reading and a working chain are counted" (
@@ -126,7 +120,9 @@ test "on a crowded map, just the sensors with a reading and a working chain are 
   var sites = layout.sites_of_map(points, List.filled(points.size, none), rng.between(1, 3))
   if each(false, true) { name_parents(edit sites, edit rng) }
 
-  var gauges = telltale_readings(sensors, 1), blank = List<NodeId>(), off = List<NodeId>()
+  var gauges = telltale_gauges(sensors, radix: 2, shift: 1)
+  var blank = List<NodeId>()
+  var off = List<NodeId>()
   for id in 1..=sensors {
     if happens(20, edit rng) {
       gauges.at(id) = :blank
@@ -142,7 +138,7 @@ test "on a crowded map, just the sensors with a reading and a working chain are 
   report = marsh.run_round(gauges, make_crashes(sensors, 50, 60, 80, edit rng), 600).report
   expect_exact(report, gauges)
 
-  stranded = cut_off(sites, off)
+  stranded = disconnected(sites, off)
   for id in 1..=sensors {
     expect report.missing.has(id) == (blank.has(id) or stranded.has(id))
   }
@@ -158,7 +154,7 @@ test "who's counted doesn't depend on what the gauges read, even if they're dry"
   var dry = copy wet
   crashes = make_crashes(sensors, 50, 60, 200, edit rng)
 
-  soaked = wet.run_round(telltale_readings(sensors, 1), crashes, 200)
+  soaked = wet.run_round(telltale_gauges(sensors, radix: 2, shift: 1), crashes, 200)
   parched = dry.run_round(BySensor.filled_by(sensors, _ => :reads(0)), crashes, 200)
   expect parched.report.sum.total == 0
   expect parched.report.missing.list() == soaked.report.missing.list()
@@ -167,8 +163,7 @@ test "who's counted doesn't depend on what the gauges read, even if they're dry"
 }
 
 test "in a storm sums really overlap, and everyone is still counted once" {
-  // Each sensor reads its own power of two.
-  readings = BySensor.filled_by(30, id => Gauge.reads(Reading(1 << (id - 1))))
+  readings = telltale_gauges(30, radix: 2)
   var rng = random.new(7), overlaps = 0
   faults = Faults { loss: 60, repeat: 30, late: 5, delay: 8, late_by: 200 }
   var marsh = Marsh(grid.scatter(30, edit rng), faults, random.new(8))

@@ -1,7 +1,7 @@
-import ./samples { reading_of, roll_call_of, sum_of }
+import ./samples { roll_call_of, sum_of, telltale_reading }
 
 fn sensor_three(named_parent: NodeId? = none) -> Sensor {
-  Sensor(3, 300, named_parent, 1, reading_of(3))
+  Sensor(3, 300, named_parent, 1, telltale_reading(3))
 }
 
 fn beacon_at(distance: Int, roll_call: RollCall = RollCall.first(1)) -> Message {

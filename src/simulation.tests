@@ -1,6 +1,5 @@
 import ./network { Percent, happens }
-import ./rainfall { Reading }
-import ./samples { cut_off, gauges_of, name_parents, tangle }
+import ./samples { disconnected, gauges_of, name_parents, tangle, telltale_gauges }
 
 // Sensor 3 can reach the base station through 1 or through 2, and sensor 4 only through 3.
 fn diamond(faults: Faults = Faults {}, named_by_three: NodeId? = none) -> Marsh {
@@ -15,8 +14,7 @@ fn diamond(faults: Faults = Faults {}, named_by_three: NodeId? = none) -> Marsh 
   Marsh(sites, faults, random.new(1))
 }
 
-// Each digit of a total says how many times one sensor was counted.
-const digits: BySensor<Gauge> = gauges_of([1, 10, 100, 1000])
+const digits: BySensor<Gauge> = telltale_gauges(4)
 
 fn Outcome.total_and_missing(self) -> (Int, List<NodeId>) {
   (@report.sum.total, @report.missing.list())
@@ -248,16 +246,17 @@ test "on any map, once any storm settles, everyone with a chain of live parents 
   var marsh = Marsh(sites, faults, random.stream(seed, 1))
   _ = marsh.run_round(BySensor.filled_by(ids.size, _ => :reads(1 << 20)), [], 100)
 
-  marsh.start_round(BySensor.filled_by(ids.size, id => {
-    if off.has(id) { :off } else if blank.has(id) { :blank } else { :reads(Reading(1 << (id - 1))) }
-  }))
+  var gauges = telltale_gauges(ids.size, radix: 2)
+  for id in blank { gauges.at(id) = :blank }
+  for id in off { gauges.at(id) = :off }
+  marsh.start_round(gauges)
 
   dead = marsh.run_storm(rng.below(150), edit rng)
   marsh.run_settled(500)
 
   // A sensor that died or was cut off may have got its reading through first.
   Report { sum, missing } = marsh.base.report()
-  expect missing.list().all(id => blank.has(id) or cut_off(sites, dead + off).has(id))
-  expect cut_off(sites, off).all(id => missing.has(id)) and blank.all(id => missing.has(id))
+  expect missing.list().all(id => blank.has(id) or disconnected(sites, dead + off).has(id))
+  expect disconnected(sites, off).all(id => missing.has(id)) and blank.all(id => missing.has(id))
   expect sum.total == sum.contributors.list().sum(id => 1 << (id - 1))
 }
